@@ -1,0 +1,219 @@
+// Reads a program, or finds its first mistake and the word that's to blame.
+import ./journey { Act, Carriage, Country, Departure, Journey, Stock }
+import ./words { Word }
+
+pub data Mistake { word: Word, problem: Problem }
+
+pub type Problem =
+  | unknown_line(choices: List<Text>)
+  | unknown_setting(owner: Text, choices: List<Text>)
+  | said_twice
+  | missing_number
+  | not_a_number
+  | out_of_range(setting: Text, low: F64, high: F64)
+  | missing_name
+  | unclosed_name
+  | smudged_name
+  | no_train
+  | engine_not_first
+  | second_engine
+  | no_route
+  | never_reached(country_count: Size)
+  | overgrown
+
+fn mistake(word: Word, problem: Problem) -> Mistake { Mistake { word, problem } }
+
+// The words that may follow the start of a line. Each takes a number in its range, but `mirrors`.
+table Setting | low: F64   | high: F64 {
+  long        | 0          | 1_000_000
+  bend        | -360       | 360
+  size        | 0          | 1_000_000
+  ink         | 0          | 100
+  mirrors     | 0          | 0
+  shrinks     | 0          | 100
+  grows       | 0          | 1_000_000
+  turns       | -360       | 360
+  x           | -1_000_000 | 1_000_000
+  y           | -1_000_000 | 1_000_000
+  facing      | -360       | 360
+  scale       | 0          | 1_000_000
+}
+
+// The engine's stroke is always straight and always shows.
+const engine_settings: List<Setting> = [:long, :size]
+const carriage_settings: List<Setting> = [:long, :bend, :size, :ink]
+const customs: List<Setting> = [:mirrors, :shrinks, :grows, :turns]
+const departure_settings: List<Setting> = [:x, :y, :facing, :scale]
+
+// Drawing squares its distances, which would overflow not far past this much growth.
+const greatest_zoom = 1e100
+
+data Given { setting: Setting, word: Word, value: F64 }
+
+fn value_of(given: [Given], setting: Setting) -> F64? {
+  given.first_where(each => each.setting == setting)?.value
+}
+
+fn read_number(word: Word, setting: Setting) -> F64 {
+  value = word.text.to_float() else fail mistake(word, :not_a_number)
+  if value.is_nan() { fail mistake(word, :not_a_number) }
+  if not (setting.low <= value <= setting.high) {
+    fail mistake(word, :out_of_range(setting.name, setting.low, setting.high))
+  }
+
+  value
+}
+
+fn read_settings(owner: Word, words: [Word], allowed: [Setting]) -> List<Given> {
+  var given = List<Given>(), at: Size = 0
+  while at < words.size {
+    word = words[at]
+    setting = allowed.first_where(each => each.name == word.text)
+      else fail mistake(word, :unknown_setting(owner.text, allowed.map(each => "{each.name}")))
+    if value_of(given, setting) is not none { fail mistake(word, :said_twice) }
+    if setting == :mirrors {
+      given.push(Given { setting, word, value: 0 })
+      at += 1
+    } else {
+      number = words.get(at + 1) else fail mistake(word, :missing_number)
+      if Setting.from_name(number.text) is not none { fail mistake(word, :missing_number) }
+      given.push(Given { setting, word, value: read_number(number, setting) })
+      at += 2
+    }
+  }
+
+  given
+}
+
+// U+FFFD stands where the file wasn't UTF-8.
+pub fn is_smudge(character: Char) -> Bool {
+  character.is_unsafe_to_print() or character is '\t' | '\u{fffd}'
+}
+
+fn read_name(word: Word) -> Text {
+  name = if word.is_quoted() {
+    word.text.trim_prefix("\"").strip_suffix("\"") else fail mistake(word, :unclosed_name)
+  } else {
+    word.text[..]
+  }
+
+  if name.is_blank() { fail mistake(word, :missing_name) }
+  if name.char_list().any(is_smudge) { fail mistake(word, :smudged_name) }
+  name.trim()
+}
+
+// A country, with the words that a later note about it would point to.
+data Stop { country: Country, name: Word, growth: Word? }
+
+fn read_stop(via: Word, words: [Word]) -> Stop {
+  name_word = words.first() else fail mistake(via, :missing_name)
+  if customs.any(custom => custom.name == name_word.text) { fail mistake(via, :missing_name) }
+  name = read_name(name_word)
+  given = read_settings(via, words[1..], customs)
+  shrinking = 1 - (value_of(given, :shrinks) else 0) / 100
+  growing = 1 + (value_of(given, :grows) else 0) / 100
+  country = Country {
+    name,
+    mirrors: value_of(given, :mirrors) is not none,
+    zoom: shrinking * growing,
+    turn: value_of(given, :turns) else 0,
+  }
+
+  Stop { country, name: name_word, growth: given.first_where(each => each.setting == :grows)?.word }
+}
+
+fn read_carriage(stock: Stock, head: Word, words: [Word]) -> Carriage {
+  is_named = words.first() is some(first) and first.is_quoted()
+  name: Text? = if is_named { read_name(words[0]) } else { none }
+  allowed = if stock == :engine { engine_settings[..] } else { carriage_settings[..] }
+  given = read_settings(head, if is_named { words[1..] } else { words }, allowed)
+  usual = Act.standard(stock)
+  act = Act {
+    stock,
+    long: value_of(given, :long) else usual.long,
+    bend: value_of(given, :bend) else usual.bend,
+    size: value_of(given, :size) else usual.size,
+    ink: value_of(given, :ink) else usual.ink,
+  }
+
+  Carriage { act, name }
+}
+
+fn read_departure(head: Word, words: [Word]) -> Departure {
+  given = read_settings(head, words, departure_settings)
+  usual = Departure {}
+  Departure {
+    x: value_of(given, :x) else usual.x,
+    y: value_of(given, :y) else usual.y,
+    facing: value_of(given, :facing) else usual.facing,
+    scale: value_of(given, :scale) else usual.scale,
+  }
+}
+
+fn read_title(head: Word, words: [Word]) -> Text {
+  title = read_name(words.first() else fail mistake(head, :missing_name))
+  if words.get(1) is some(extra) { fail mistake(extra, :unknown_setting(head.text, [])) }
+  title
+}
+
+// What has been read so far.
+data Draft {
+  title: Text? = none,
+  departure: Departure? = none,
+  train: List<Carriage> = [],
+  last_carriage: Word? = none,
+  stops: List<Stop> = [],
+}
+
+fn Draft.add_line(edit self, head: Word, rest: [Word]) {
+  if Stock.from_name(head.text) is some(stock) {
+    if @train.is_empty() and stock != :engine { fail mistake(head, :engine_not_first) }
+    if not @train.is_empty() and stock == :engine { fail mistake(head, :second_engine) }
+    @train.push(read_carriage(stock, head, rest))
+    @last_carriage = head
+  } else if head.text == "via" {
+    @stops.push(read_stop(head, rest))
+  } else if head.text == "train" {
+    if @title is not none { fail mistake(head, :said_twice) }
+    @title = read_title(head, rest)
+  } else if head.text == "from" {
+    if @departure is not none { fail mistake(head, :said_twice) }
+    @departure = read_departure(head, rest)
+  } else {
+    choices = Stock.all.map(stock => "{stock.name}") + ["via", "train", "from"]
+    fail mistake(head, :unknown_line(choices))
+  }
+}
+
+fn check_route(stops: [Stop], legs: Size) {
+  require stops.size > 0
+
+  if stops.get(legs) is some(stop) { fail mistake(stop.name, :never_reached(legs)) }
+  var zoom = 1.0
+  for leg in 0..legs {
+    stop = stops[leg % stops.size]
+    zoom *= stop.country.zoom
+    if zoom > greatest_zoom and stop.growth is some(word) { fail mistake(word, :overgrown) }
+  }
+}
+
+pub fn parse(source: Str) -> Journey {
+  var draft = Draft {}, first_word: Word? = none
+  for index, line in source.lines() {
+    found = words.of_line(line, index + 1)
+    head = found.first() else continue
+    if first_word is none { first_word = head }
+    draft.add_line(head, found[1..])
+  }
+
+  last_carriage = draft.last_carriage
+    else fail mistake(first_word else Word { text: "", line: 1, start: 0 }, :no_train)
+  if draft.stops.is_empty() { fail mistake(last_carriage, :no_route) }
+  check_route(draft.stops, draft.train.size)
+  Journey {
+    title: draft.title else "The Night Train",
+    departure: draft.departure else Departure {},
+    train: draft.train,
+    route: draft.stops.map(stop => stop.country),
+  }
+}

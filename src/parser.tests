@@ -1,0 +1,100 @@
+const sample = """
+  train "The Owl"  # A comment.
+  from x 100 y 200.5 facing -45 scale 80
+
+  engine long 30 size 2
+  sleeper "Morpheus" bend -20 ink 50
+  dining
+  via "Upper Föhn" mirrors shrinks 50 turns 12
+  via Dunes grows 25
+  """
+
+test "every kind of line is read" {
+  expect parse(sample) == Journey {
+    title: "The Owl",
+    departure: Departure { x: 100, y: 200.5, facing: -45, scale: 80 },
+    train: [
+      Carriage { act: Act { stock: :engine, long: 30, bend: 0, size: 2 } },
+      Carriage { act: Act { ..Act.standard(:sleeper), bend: -20, ink: 50 }, name: "Morpheus" },
+      Carriage { act: Act.standard(:dining) },
+    ],
+    route: [
+      Country { name: "Upper Föhn", mirrors: true, zoom: 0.5, turn: 12 },
+      Country { name: "Dunes", zoom: 1.25 },
+    ],
+  }
+
+  expect parse(sample.replace("\n", "\r\n")) == parse(sample)
+}
+
+// The source with brackets around the word that's blamed, and the problem.
+fn blame(source: Str) -> (Text, Problem?) {
+  _ = parse(source) catch e {
+    var lines = source.split('\n').map(line => "{line}")
+    edit line = lines[e.word.line - 1]
+    line.insert(e.word.start + e.word.text.size, "]")
+    line.insert(e.word.start, "[")
+    return (lines.join("\n"), e.problem)
+  }
+
+  (source, none)
+}
+
+fn is_blamed(marked: Str, problem: Problem) -> Bool {
+  blame(marked.replace("[", "").replace("]", "")) == ("{marked}", problem)
+}
+
+expect is_blamed("engine [bend] 5", :unknown_setting("engine", ["long", "size"]))
+expect is_blamed("train Night [Owl]", :unknown_setting("train", []))
+expect is_blamed("engine long 1 [long] 2", :said_twice)
+expect is_blamed("train A\n[train] B", :said_twice)
+expect is_blamed("from\n[from]", :said_twice)
+expect is_blamed("engine [long]", :missing_number)
+expect is_blamed("engine [long] size 5", :missing_number)
+expect is_blamed("engine long [far]", :not_a_number)
+expect is_blamed("engine long [NaN]", :not_a_number)
+expect is_blamed("engine long [-1]", :out_of_range("long", 0, 1_000_000))
+expect is_blamed("via Ærø shrinks [100.5]", :out_of_range("shrinks", 0, 100))
+expect is_blamed("[via]", :missing_name)
+expect is_blamed("[via] shrinks 5", :missing_name)
+expect is_blamed("via [\" \"]", :missing_name)
+expect is_blamed("via [\"Far Away mirrors]", :unclosed_name)
+expect is_blamed("via [\"]", :unclosed_name)
+expect is_blamed("via [A\u{1b}B]", :smudged_name)
+expect is_blamed("[]", :no_train)
+expect is_blamed("# nothing yet\n [via] A", :no_train)
+expect is_blamed("[mail]\nengine", :engine_not_first)
+expect is_blamed("engine\n[engine]", :second_engine)
+expect is_blamed("engine\n[mail] size 3", :no_route)
+expect is_blamed("engine\nmail\nvia A\nvia B\nvia [C]\nvia D", :never_reached(2))
+expect is_blamed("engine\n{"mail\n".repeat(400)}via A turns 1 [grows] 100", :overgrown)
+
+test "whichever word is misspelled, that's the one that's blamed" {
+  source = "from x 1 facing 2\nengine long 3\n  mail\tsize 4  ink 5\nvia \"É è\" mirrors turns 6"
+  lines = source.lines().map(line => "{line}")
+  for index, line in lines {
+    for word in words.of_line(line, index + 1).filter(word => not word.is_quoted()) {
+      var marked = copy lines
+      marked[index].insert(word.start + word.text.size, "q]")
+      marked[index].insert(word.start, "[")
+      expected = marked.join("\n")
+      expect blame(expected.replace("[", "").replace("]", "")).0 == expected
+    }
+  }
+}
+
+test "a damaged program is read or blamed on a word that's there" (position: u16, byte: u8?) {
+  var damaged = copy sample.bytes
+  at = Int(position) % damaged.size
+  if byte is some(new_byte) { damaged[at] = new_byte } else { damaged.truncate(at) }
+  source = damaged.utf8_lossy()
+  _ = parse(source) catch e {
+    if e.word.text.is_empty() {
+      expect e.problem == :no_train
+      return
+    }
+
+    expect source.lines()[e.word.line - 1][e.word.start..].starts_with(e.word.text)
+    return
+  }
+}

@@ -1,0 +1,47 @@
+// Splits a program into words that remember where they were written.
+
+// A word as it was typed, with its quotes if it has any. `start` is its byte offset in its line.
+pub data Word { text: Text, line: Int, start: Size }
+
+pub fn Word.is_quoted(self) -> Bool { @text.starts_with("\"") }
+
+// Where the word that begins at `start` ends. A quote that's never closed runs to the line's end.
+fn word_end(line: [u8], start: Size) -> Size {
+  require start < line.size
+  claim start < result <= line.size
+
+  if line[start] == '"' {
+    closing = line[start + 1..].find('"') else return line.size
+    return start + closing + 2
+  }
+
+  length =
+    line[start + 1..].find_where(byte => byte is ' ' | '\t' | '#' | '"') else return line.size
+  start + 1 + length
+}
+
+// The words of one line, up to any comment.
+pub fn of_line(line: Str, number: Int) -> List<Word> {
+  var words = List<Word>(), at: Size = 0
+  while at < line.size and line[at] != '#' {
+    if line[at] is ' ' | '\t' {
+      at += 1
+    } else {
+      end = word_end(line.bytes, at)
+      words.push(Word { text: line[at..end], line: number, start: at })
+      at = end
+    }
+  }
+
+  words
+}
+
+fn texts(line: Str) -> List<Text> { of_line(line, 1).map(word => word.text) }
+
+expect texts("\tvia \"Upper # Föhn\"  turns 5# why") == ["via", "\"Upper # Föhn\"", "turns", "5"]
+expect texts("via\"open end") == ["via", "\"open end"]
+expect texts("  # only a comment").is_empty()
+
+test "each word is found where it says it is" (line: Text) {
+  for word in of_line(line, 1) { expect line[word.start..].starts_with(word.text) }
+}
