@@ -1,0 +1,88 @@
+// The conductor's notes: everything that's said to the author about a program.
+import unicode
+import ./parser { Mistake }
+
+// The fewest letters to add, drop or change to turn one word into the other.
+fn edit_distance(typed: [u8], known: [u8]) -> Int {
+  var row = List.filled_by(known.size + 1, at => Int(at))
+  for letter in typed {
+    var diagonal = row[0]
+    row[0] += 1
+    for at, wanted in known {
+      changed = diagonal + (if letter == wanted { 0 } else { 1 })
+      diagonal = row[at + 1]
+      row[at + 1] = min(changed, min(row[at], diagonal) + 1)
+    }
+  }
+
+  row[known.size]
+}
+
+fn likely_meant(typed: Str, choices: [Text]) -> Text? {
+  lower = typed.lower_ascii()
+  closest = try choices.min_by(choice => edit_distance(lower, choice))
+  if edit_distance(lower, closest) <= min(closest.size / 2, 2) { closest } else { none }
+}
+
+fn offer(typed: Str, choices: [Text]) -> Text {
+  if likely_meant(typed, choices) is some(meant) { return "Might you have meant \"{meant}\"?" }
+  if choices.is_empty() { return "A name of several words travels in double quotes." }
+  "May I offer you one of these: {choices.join(", ")}?"
+}
+
+// Keeps a program's own text from acting on the terminal.
+fn legible(text: Str) -> Text {
+  var shown = ""
+  for character in text.chars {
+    shown.push_char(match character {
+      '\t' => ' '
+      _ if parser.is_smudge(character) => '\u{fffd}'
+      else => character
+    })
+  }
+
+  shown
+}
+
+fn remark(mistake: Mistake) -> Text {
+  typed = legible(mistake.word.text)
+  word = if mistake.word.is_quoted() { typed } else { "\"{typed}\"" }
+  match mistake.problem {
+    :unknown_line(choices) =>
+      "Pardon me, but we have no {word} on this railway. {offer(typed, choices)}"
+    :unknown_setting(owner, choices) =>
+      "Pardon me, but {word} doesn't go with \"{owner}\". {offer(typed, choices)}"
+    :said_twice => "Pardon me, but I already have a {word} from you. Would you keep just one?"
+    :missing_number => "Pardon me, but {word} is expecting a number. Would you put one after it?"
+    :not_a_number => "Forgive me, but I can't read {word} as a number. 40 or 12.5 would do nicely."
+    :out_of_range(setting, low, high) => "I'm sorry, but \"{setting}\" only runs from {low} to {high}. Could you bring {word} within that?"
+    :missing_name => "Pardon me, but I need a name for the timetable here. Would you give me one?"
+    :unclosed_name => "Excuse me, but this name has been left open. Would you close it with a \"?"
+    :smudged_name => "Forgive me, but this name is smudged. Would you write it in UTF-8, with no control characters?"
+    :no_train => "Good evening. I can't find a train here. Might we begin with the word \"engine\"?"
+    :engine_not_first =>
+      "I'm sorry, but {word} has nothing to pull it. Would you put an \"engine\" in front?"
+    :second_engine => "I'm sorry, but we run with a single engine. Might a \"sleeper\" do instead?"
+    :no_route => "Pardon me, but the train has nowhere to go after {word}. Would you add a line such as \"via Bohemia\"?"
+    :never_reached(count) => "I'm sorry, but this train runs out after {count.with_noun("country", "countries")}, before {word}. Would you add a carriage, or shorten the route?"
+    :overgrown =>
+      "I'm sorry, but the train {word} here until no number can hold it. Could it grow more gently?"
+  }
+}
+
+// Shows the line that has the mistake, underlines the word, and says what would help.
+pub fn note(file_name: Str, source: Str, mistake: Mistake) -> Text {
+  word = mistake.word
+  line = if word.text.is_empty() { "" } else { source.lines()[word.line - 1] }
+  before = legible(line[..word.start])
+  margin = "  {word.line} | "
+  indent = " ".repeat(margin.size + unicode.display_width(before))
+  underline = "^".repeat(max(unicode.display_width(legible(word.text)), 1))
+  """
+    {legible(file_name)}:{word.line}:{before.char_count() + 1}: a note from the conductor
+
+    {margin}{legible(line)}
+    {indent}{underline}
+    {remark(mistake)}
+    """
+}
