@@ -1,4 +1,5 @@
 // Points and arcs. As in SVG, y grows downward, so a positive angle turns clockwise.
+import math { tau }
 
 pub data Point { x: F64, y: F64 }
 
@@ -27,3 +28,60 @@ pub fn Arc.point(self, along: F64) -> Point {
 }
 
 pub fn Arc.end(self) -> Point { @point(1) }
+
+// A point's position as seen from `origin` by someone facing `heading`: x is ahead, y to the right.
+pub fn Point.seen_from(self, origin: Point, heading: F64) -> Point {
+  offset = @minus(origin)
+  ahead = direction(heading)
+  Point { x: offset.dot(ahead), y: offset.y * ahead.x - offset.x * ahead.y }
+}
+
+// The fraction of the way along at which the arc comes closest to `point`, and how close it comes.
+pub fn Arc.nearest(self, point: Point) -> (F64, F64) {
+  if @length == 0 { return (0.5, point.distance(@start)) }
+  seen = point.seen_from(@start, @heading)
+  if @bend.abs() < least_bend {
+    ahead = seen.x.clamp(0, @length)
+    return (ahead / @length, seen.distance(Point { x: ahead, y: 0 }))
+  }
+
+  radius = @length / @bend.abs()
+  from_center = Point { x: radius - seen.y * @bend.sign(), y: seen.x }
+  swept = from_center.y.atan2(from_center.x).floor_mod(tau)
+  if swept <= @bend.abs() {
+    return (swept / @bend.abs(), (from_center.length() - radius).abs())
+  }
+
+  to_start = point.distance(@start)
+  to_end = point.distance(@end())
+  if to_start <= to_end { (0, to_start) } else { (1, to_end) }
+}
+
+pub data Bounds { left: F64, top: F64, right: F64, bottom: F64 }
+
+pub fn Bounds.around(center: Point, radius: F64) -> Bounds {
+  Bounds { left: center.x, top: center.y, right: center.x, bottom: center.y }.widened(radius)
+}
+
+pub fn Bounds.widened(self, by: F64) -> Bounds {
+  Bounds { left: @left - by, top: @top - by, right: @right + by, bottom: @bottom + by }
+}
+
+pub fn Bounds.joined(self, other: Bounds) -> Bounds {
+  Bounds {
+    left: min(@left, other.left),
+    top: min(@top, other.top),
+    right: max(@right, other.right),
+    bottom: max(@bottom, other.bottom),
+  }
+}
+
+pub fn Arc.bounds(self) -> Bounds {
+  var bounds = Bounds.around(@start, 0)
+  for piece in 1..=8 {
+    bounds = bounds.joined(Bounds.around(@point(F64(piece) / 8), 0))
+  }
+
+  // Between two of those points, an eighth of the arc bulges by less than this.
+  bounds.widened(@length * @bend.abs() / 512)
+}

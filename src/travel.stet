@@ -14,6 +14,10 @@ pub data Move {
   is_mirrored: Bool,
 }
 
+// Tells a move from every other, to seed whatever it leaves to chance. It doesn't depend on any
+// other carriage, so editing one can't reshuffle the rest.
+pub fn Move.serial(self) -> Int { (@leg <<% 32) ^ @position }
+
 data Pen { at: Point, heading: F64, scale: F64, is_mirrored: Bool = false }
 
 fn Pen.new(departure: Departure) -> Pen {

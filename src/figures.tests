@@ -1,0 +1,59 @@
+import ./geometry { Arc }
+import ./journey { Stock }
+
+fn move_of(stock: Stock, length: F64, bend: F64, size: F64) -> Move {
+  track = Arc { start: Point { x: 0, y: 0 }, heading: 0, length, bend: bend.to_radians() }
+  Move { leg: 0, position: 1, stock, track, size, ink: 100, is_mirrored: false }
+}
+
+fn tone_at(move: Move, x: F64, y: F64) -> F64 { tone(move, Point { x, y }) }
+
+test "the engine draws one even stroke" {
+  move = move_of(:engine, 100, 0, 10)
+  for x in [0.0, 50, 100] { expect tone_at(move, x, 3) == 1 and tone_at(move, x, 7) == 0 }
+  expect tone_at(move, 107, 0) == 0
+}
+
+test "a sleeper follows its curve, and is widest in the middle" {
+  move = move_of(:sleeper, 100 * pi, each(180.0, -180.0), 20)
+  side = move.track.bend.sign()
+  expect tone_at(move, 107, 100 * side) == 1 and tone_at(move, 0, 7) == 0
+  expect tone_at(move, 100, -100 * side) == 0 and tone_at(move, -100, 100 * side) == 0
+}
+
+test "a dining car blooms where the pen arrives, and is darker away from the light" {
+  move = move_of(:dining, 100, 0, 40)
+  expect 0 < tone_at(move, 86, -16) < tone_at(move, 120, 20)
+  expect tone_at(move, 0, 0) == 0 and tone_at(move, 143, 0) == 0
+}
+
+fn speckled(move: Move) -> List<Bool> {
+  List.filled_by(10_000, at => tone_at(move, F64(at % 100 - 50), F64(at / 100 - 50)) > 0)
+}
+
+test "a mail van scatters a few specks, and different ones in each country" {
+  move = move_of(:mail, 0, 0, 50)
+  expect 200 < speckled(move).count(is_inked => is_inked) < 800
+  expect speckled(move) != speckled(Move { ..move, leg: 1 })
+}
+
+test "a figure's tones are in range, and it stays within its bounds" (
+  stock: Stock,
+  length: u8,
+  bend: i8,
+  size: u8,
+  heading: u8,
+  is_mirrored: Bool,
+) {
+  var move = Move { ..move_of(stock, F64(length), F64(bend) * 2.8, F64(size) / 2), is_mirrored }
+  move.track.heading = F64(heading) / 40
+  box = bounds(move)
+  for row in -40..=40 {
+    for column in -40..=40 {
+      point = Point { x: F64(column) * 9, y: F64(row) * 9 }
+      found = tone(move, point)
+      expect 0 <= found <= 1
+      if found > 0 { expect box.joined(Bounds.around(point, 0)) == box }
+    }
+  }
+}
