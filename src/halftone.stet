@@ -16,9 +16,7 @@ const column_count = sheet_width / (2 * pitch)
 pub type Row = Int where 0 <= it < row_count
 pub type Column = Int where 0 <= it < column_count
 
-pub fn center(row: Row, column: Column) -> (Int, Int) {
-  ((2 * column + row % 2) * pitch, row * pitch)
-}
+fn center(row: Row, column: Column) -> (Int, Int) { ((2 * column + row % 2) * pitch, row * pitch) }
 
 // A tone that's strong enough to print, as a percentage.
 const faintest_tone = 4
@@ -72,6 +70,16 @@ fn Plate.new() -> Plate {
 }
 
 pub fn Plate.dot(self, row: Row, column: Column) -> Dot? { @rows[row][column] }
+
+// Visits the printed dots, each with its x and y on the sheet.
+pub fn Plate.each_dot(self, visit: fn(Int, Int, Dot)) {
+  for row in 0..row_count {
+    for column in 0..column_count {
+      (x, y) = center(row, column)
+      if @dot(row, column) is some(dot) { visit(x, y, dot) }
+    }
+  }
+}
 
 fn Plate.press(edit self, move: Move) {
   reach = window(move)

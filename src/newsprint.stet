@@ -1,0 +1,32 @@
+// The inks and the type that the whole page shares.
+import unicode
+
+pub const paper = "#f4eddc"
+pub const black = "#14172b"
+
+// The ink warms from midnight blue, through plum, to the red of sunrise.
+const night_inks: List<[Int; 3]> = [[20, 23, 43], [48, 34, 84], [140, 38, 70], [214, 66, 28]]
+
+// `dawn` runs from 0 to 100.
+pub fn ink(dawn: Int) -> Text {
+  require 0 <= dawn <= 100
+
+  scaled = dawn * (night_inks.size - 1)
+  from = night_inks[scaled / 100]
+  to = night_inks[scaled.ceil_div(100)]
+  var color = "#"
+  for channel in 0..3 {
+    color.add((from[channel] + (to[channel] - from[channel]) * (scaled % 100) / 100).hex(2))
+  }
+
+  color
+}
+
+// The type size, up to `largest`, at which a text fits in `width`. Names can be of any length.
+pub fn fitting_size(text: Str, width: Int, largest: Int, letter_width: F64 = 0.55) -> Text {
+  letters = F64(max(unicode.display_width(text), 1))
+  min(F64(largest), F64(width) / (letter_width * letters)).to_fixed(1)
+}
+
+expect ink(0) == black and ink(100) == "#d6421c"
+expect fitting_size("Owl", 200, 16) == "16.0" and fitting_size("o".repeat(40), 220, 16) == "10.0"
