@@ -1,9 +1,10 @@
-// Lays out the SVG as a newspaper page: a headline and the picture.
+// Lays out the SVG as a newspaper page: a headline, the picture and the timetable.
 import markup
 import unicode
 import ./halftone { Plate, sheet_height, sheet_width }
 import ./journey { Journey }
 import ./newsprint { black, fitting_size, paper }
+import ./timetable
 
 const margin = 48
 const picture_top = 156
@@ -25,10 +26,15 @@ fn dots(plate: Plate, legs: Size) -> List<Html> {
   })
 }
 
+fn itinerary(journey: Journey) -> Text {
+  names = journey.route.map(country => country.name)
+  if names.size <= 6 { return names.join(", ") }
+  "{names[..5].join(", ")} and {names.size - 5} more countries"
+}
+
 fn headline(journey: Journey) -> Html {
   title = unicode.upper(journey.title)
-  legs = journey.train.size
-  summary = "From {journey.country(0).name} to {journey.country(legs - 1).name}, by {(legs - 1).with_noun("border", "borders")}"
+  summary = "By night to the coast, via {itinerary(journey)}"
   middle = sheet_width / 2
   """
     <path d='M0 40h{sheet_width}' stroke='{black}' stroke-width='4'/>
@@ -41,7 +47,8 @@ fn headline(journey: Journey) -> Html {
 
 pub fn svg(journey: Journey, plate: Plate) -> Text {
   width = sheet_width + 2 * margin
-  height = picture_top + sheet_height + margin
+  timetable_top = picture_top + sheet_height
+  height = timetable_top + timetable.height(journey) + margin
   page: Html = """
     <svg xmlns='http://www.w3.org/2000/svg' viewBox='0 0 {width} {height}' font-family='Georgia, Times New Roman, Liberation Serif, serif' fill='{black}'>
     <title>{journey.title}</title>
@@ -50,6 +57,9 @@ pub fn svg(journey: Journey, plate: Plate) -> Text {
     {headline(journey)}
     <g transform='translate(0 {picture_top})' fill='none' stroke-linecap='round'>
     {dots(plate, journey.train.size)}<rect width='{sheet_width}' height='{sheet_height}' stroke='{black}'/>
+    </g>
+    <g transform='translate(0 {timetable_top})'>
+    {timetable.svg(journey)}
     </g>
     </g>
     </svg>

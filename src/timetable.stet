@@ -1,0 +1,97 @@
+// Where each carriage spent the night, and the table that shows it.
+import markup
+import ./halftone { sheet_width }
+import ./journey { Journey }
+import ./newsprint { black, fitting_size }
+
+// Every train leaves at 21:00 and reaches the coast at 06:00, however many countries lie between.
+const departure_minute = 21 * 60
+const night_minutes = 9 * 60
+
+fn clock(minutes_out: Int) -> Text {
+  minute = (departure_minute + minutes_out) % (24 * 60)
+  "{(minute / 60).zero_pad(2)}:{(minute % 60).zero_pad(2)}"
+}
+
+// The carriage at `position` is left behind at the end of `leg`.
+pub data Entry { leg: Size, position: Size, country: Text }
+
+// One entry for each carriage, in the order that they're uncoupled. The engine's is last.
+pub fn entries(journey: Journey) -> List<Entry> {
+  legs = journey.train.size
+  List.filled_by(legs, leg => {
+    Entry { leg, position: legs - 1 - leg, country: journey.country(leg).name }
+  })
+}
+
+const gutter = 48
+const column_width = (sheet_width - gutter) / 2
+const heading_height = 76
+const row_height = 24
+
+// Within a column: where the carriage's name starts, where its ride is drawn, and the country.
+const carriage_x = 88
+const ride_x = 280
+const ride_width = 130
+const country_x = 426
+
+// A dotted line as long as the carriage's ride, ending in the carriage, in its last country's ink.
+fn ride(entry: Entry, legs: Size) -> Html {
+  length = (ride_width - 20) * (entry.leg + 1) / legs
+  ink = newsprint.ink(halftone.dawn(entry.leg, legs))
+  body = if entry.position == 0 { "v-11h7v5h5v-5h3v5h3v6z" } else { "v-9h18v9z" }
+  outline = "M{ride_x + length} -3{body}"
+  wheels = "M{ride_x + length + 4} -1h0m10 0h0"
+  """
+    <g stroke='{ink}' stroke-linecap='round'><path d='M{ride_x} -1h{length}' stroke-width='2' stroke-dasharray='0 5'/><path d='{outline}' fill='{ink}'/><path d='{wheels}' stroke-width='4'/></g>
+    """
+}
+
+fn row(journey: Journey, entry: Entry, x: Int, y: Int) -> Html {
+  legs = journey.train.size
+  carriage = journey.train[entry.position]
+  title = carriage.act.stock.title
+  label = if carriage.name is some(name) { "{title} “{name}”" } else { "{title}" }
+  """
+    <g transform='translate({x} {y})'>
+    <text font-weight='bold'>{clock(night_minutes * (entry.leg + 1) / legs)}</text>
+    <text x='{carriage_x - 10}' text-anchor='end'>{entry.position + 1}</text>
+    <text x='{carriage_x}' font-size='{fitting_size(label, ride_x - carriage_x - 8, 16)}'>{label}</text>
+    {ride(entry, legs)}
+    <text x='{country_x}' font-size='{fitting_size(entry.country, column_width - country_x, 16)}'>{entry.country}</text>
+    </g>
+
+    """
+}
+
+fn column_heading(x: Int) -> Html {
+  """
+    <g transform='translate({x} {heading_height - 10})' font-style='italic' font-size='14'>
+    <text>Time</text><text x='{carriage_x - 10}' text-anchor='end'>No.</text><text x='{carriage_x}'>Carriage</text><text x='{country_x}'>Spent the night in</text>
+    <path d='M0 8h{column_width}' stroke='{black}'/>
+    </g>
+
+    """
+}
+
+fn rows_per_column(journey: Journey) -> Int { journey.train.size.ceil_div(2) }
+
+pub fn height(journey: Journey) -> Int { heading_height + row_height * rows_per_column(journey) }
+
+// The table in two columns, as wide as the picture, with its top left corner at the origin.
+pub fn svg(journey: Journey) -> Html {
+  per_column = rows_per_column(journey)
+  var parts = List<Html>()
+  for at, entry in entries(journey) {
+    x = at / per_column * (column_width + gutter)
+    if at % per_column == 0 { parts.push(column_heading(x)) }
+    parts.push(row(journey, entry, x, heading_height + row_height * (at % per_column + 1) - 4))
+  }
+
+  """
+    <text y='38' font-size='20' font-weight='bold' letter-spacing='3'>TIMETABLE</text>
+    <text x='{sheet_width}' y='38' text-anchor='end' font-size='16' font-style='italic'>Departs {clock(0)}. The engine reaches the coast alone at {clock(night_minutes)}.</text>
+    <g font-size='16'>
+    {parts}</g>
+    """
+}
