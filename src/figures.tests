@@ -1,4 +1,3 @@
-import ./geometry { Arc }
 import ./journey { Stock }
 
 fn move_of(stock: Stock, length: F64, bend: F64, size: F64) -> Move {
@@ -35,6 +34,26 @@ test "a mail van scatters a few specks, and different ones in each country" {
   move = move_of(:mail, 0, 0, 50)
   expect 200 < speckled(move).count(is_inked => is_inked) < 800
   expect speckled(move) != speckled(Move { ..move, leg: 1 })
+}
+
+test "an observation car has a leaf on each side of its stem" {
+  move = move_of(:observation, 100, 0, 60)
+  expect tone_at(move, 16, 25) > 0 and tone_at(move, 16, -25) > 0 and tone_at(move, 90, 0) > 0
+  expect tone_at(move, 60, 20) == 0
+}
+
+test "a coal wagon's peak is on the pen's left, or its right in a mirror" {
+  move = move_of(:coal, 100, 0, 100)
+  mirrored = Move { ..move, is_mirrored: true }
+  expect tone_at(move, 50, -80) > 0 and tone_at(move, 50, 80) == 0
+  expect tone_at(mirrored, 50, -80) == 0 and tone_at(mirrored, 50, 80) > 0
+}
+
+test "a tank wagon's ring is hollow, and the guard's lamp has rays" {
+  tank = move_of(:tank, 0, 0, 50)
+  expect tone_at(tank, 47, 0) == 1 and tone_at(tank, 0, 0) == 0
+  guard = move_of(:guard, 0, 0, 50)
+  expect tone_at(guard, 30, 0) == 1 and tone_at(guard, 10, 10) > 0 and tone_at(guard, 30, 15) == 0
 }
 
 test "a figure's tones are in range, and it stays within its bounds" (

@@ -1,11 +1,15 @@
 // What a program says: a train, a list of countries and a place to start.
 
 // The rolling stock, with the settings that a carriage has unless it gives its own.
-pub table Stock | title: Str   | long: F64 | bend: F64 | size: F64 {
-  engine        | "Engine"     | 60        | 0         | 5
-  sleeper       | "Sleeper"    | 120       | 60        | 12
-  dining        | "Dining car" | 0         | 0         | 24
-  mail          | "Mail van"   | 0         | 0         | 50
+pub table Stock | title: Str        | long: F64 | bend: F64 | size: F64 {
+  engine        | "Engine"          | 60        | 0         | 5
+  sleeper       | "Sleeper"         | 120       | 60        | 12
+  dining        | "Dining car"      | 0         | 0         | 24
+  mail          | "Mail van"        | 0         | 0         | 50
+  observation   | "Observation car" | 30        | 0         | 50
+  coal          | "Coal wagon"      | 110       | 0         | 100
+  tank          | "Tank wagon"      | 0         | 0         | 40
+  guard         | "Guard's van"     | 0         | 0         | 40
 }
 
 // One drawing move. The pen travels `long` while it turns `bend` degrees to its right, and the

@@ -14,6 +14,11 @@ pub data Move {
   is_mirrored: Bool,
 }
 
+// Multiplies a sideways distance or an angle, to put it on the proper side.
+pub fn Move.handedness(self) -> F64 {
+  if @is_mirrored { -1 } else { 1 }
+}
+
 // Tells a move from every other, to seed whatever it leaves to chance. It doesn't depend on any
 // other carriage, so editing one can't reshuffle the rest.
 pub fn Move.serial(self) -> Int { (@leg <<% 32) ^ @position }
