@@ -125,7 +125,7 @@ fn star(move: Move, point: Point) -> F64 {
 
 pub fn tone(move: Move, point: Point) -> F64 {
   full = match move.stock {
-    :engine => bare_stroke(move, point)
+    :engine | :shunter => bare_stroke(move, point)
     :sleeper => long_curve(move, point)
     :dining => disc(move, point)
     :mail => specks(move, point)
@@ -152,7 +152,7 @@ fn peak_bounds(move: Move) -> Bounds {
 // The figure's tone is 0 everywhere outside these bounds.
 pub fn bounds(move: Move) -> Bounds {
   outline = match move.stock {
-    :engine | :sleeper => move.track.bounds().widened(move.size / 2)
+    :engine | :sleeper | :shunter => move.track.bounds().widened(move.size / 2)
     :dining | :mail | :tank | :guard => Bounds.around(move.track.end(), move.size)
     :observation => move.track.bounds().joined(Bounds.around(move.track.start, move.size))
     :coal => peak_bounds(move)

@@ -10,10 +10,11 @@ pub table Stock | title: Str        | long: F64 | bend: F64 | size: F64 {
   coal          | "Coal wagon"      | 110       | 0         | 100
   tank          | "Tank wagon"      | 0         | 0         | 40
   guard         | "Guard's van"     | 0         | 0         | 40
+  shunter       | "Shunter"         | 50        | 60        | 6
 }
 
 // One drawing move. The pen travels `long` while it turns `bend` degrees to its right, and the
-// stock decides what figure is left on the way.
+// stock decides what figure is left on the way. A shunter is the exception: see travel.stet.
 pub data Act { stock: Stock, long: F64, bend: F64, size: F64, ink: F64 = 100 }
 
 pub fn Act.standard(stock: Stock) -> Act {

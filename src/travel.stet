@@ -23,30 +23,49 @@ pub fn Move.handedness(self) -> F64 {
 // other carriage, so editing one can't reshuffle the rest.
 pub fn Move.serial(self) -> Int { (@leg <<% 32) ^ @position }
 
-data Pen { at: Point, heading: F64, scale: F64, is_mirrored: Bool = false }
+data Pose { at: Point, heading: F64 }
+
+fn Pose.turned(self, angle: F64) -> Pose {
+  Pose { at: @at, heading: (@heading + angle).floor_mod(tau) }
+}
+
+// `main_line` is where the last shunter left off, and is none until one has moved.
+data Pen { pose: Pose, main_line: Pose? = none, scale: F64, is_mirrored: Bool = false }
 
 fn Pen.new(departure: Departure) -> Pen {
   Pen {
-    at: Point { x: departure.x, y: departure.y },
-    heading: (departure.facing - 90).to_radians(),
+    pose: Pose {
+      at: Point { x: departure.x, y: departure.y },
+      heading: (departure.facing - 90).to_radians(),
+    },
     scale: departure.scale / 100,
   }
 }
 
 // Customs change how the pen draws, and never where it is.
 fn Pen.entering(self, country: Country) -> Pen {
+  turn = country.turn.to_radians()
   Pen {
-    ..self,
-    heading: (@heading + country.turn.to_radians()).floor_mod(tau),
+    pose: @pose.turned(turn),
+    main_line: @main_line.map(pose => pose.turned(turn)),
     scale: @scale * country.zoom,
     is_mirrored: @is_mirrored != country.mirrors,
   }
 }
 
-// Returns the move, and the pen as the move leaves it.
+// Returns the move, and the pen as the move leaves it. A shunter goes back to the main line,
+// extends it straight ahead, and only then turns, to send the carriages behind it down a branch.
 fn Pen.perform(self, act: Act, leg: Size, position: Size) -> (Move, Pen) {
   bend = (if @is_mirrored { -act.bend } else { act.bend }).to_radians()
-  track = Arc { start: @at, heading: @heading, length: act.long * @scale, bend }
+  is_shunter = act.stock == :shunter
+  from = if is_shunter { @main_line else @pose } else { @pose }
+  track = Arc {
+    start: from.at,
+    heading: from.heading,
+    length: act.long * @scale,
+    bend: if is_shunter { 0 } else { bend },
+  }
+
   move = Move {
     leg,
     position,
@@ -57,7 +76,9 @@ fn Pen.perform(self, act: Act, leg: Size, position: Size) -> (Move, Pen) {
     is_mirrored: @is_mirrored,
   }
 
-  (move, Pen { ..self, at: track.end(), heading: (@heading + bend).floor_mod(tau) })
+  arrived = Pose { at: track.end(), heading: from.heading }
+  main_line = if is_shunter { arrived } else { @main_line }
+  (move, Pen { ..self, pose: arrived.turned(bend), main_line })
 }
 
 // Every move of the night, in order.

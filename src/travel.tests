@@ -39,7 +39,17 @@ test "a second mirror undoes the first, and neither reverses a country's turn" {
   expect made.map(move => move.is_mirrored) == [true, true, true, false, false, true]
 }
 
-test "the pen never jumps" (settings: List<(u8, i8)>, turn: i8, mirrors: Bool) {
+test "a shunter extends the main line, and sends the rest of the train down a branch" {
+  shunter = Act { stock: :shunter, long: 10, bend: 90, size: 1 }
+  branch = Act { ..quarter, long: 100, bend: 0 }
+  made = moves(journey_of([shunter, branch], [plain(), Country { ..plain(), turn: -90 }]))
+  expect ends_at(made[1], 70, 0) and ends_at(made[2], 70, 100)
+
+  // The engine carries on from the branch's tip, and the country has turned the main line too.
+  expect ends_at(made[3], 130, 100) and ends_at(made[4], 70, -10)
+}
+
+test "the pen never jumps without a shunter" (settings: List<(u8, i8)>, turn: i8, mirrors: Bool) {
   acts = settings.map(((long, bend)) => Act { ..quarter, long: F64(long), bend: F64(bend) })
   made = moves(journey_of(acts, [Country { ..plain(), zoom: 0.9, turn: F64(turn), mirrors }]))
   for at in 1..made.size { expect made[at].track.start == made[at - 1].track.end() }
