@@ -28,6 +28,8 @@ pub data Country {
   mirrors: Bool = false,
   zoom: F64 = 1,  // Below 1 shrinks, and above 1 grows.
   turn: F64 = 0,  // Degrees clockwise on the sheet, even for a mirrored train.
+  // The most that a figure's size strays, as a fraction. It's for this country only.
+  rattle: F64 = 0,
 }
 
 // `facing` is a compass bearing, and `scale` is a percentage.

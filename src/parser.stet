@@ -33,6 +33,7 @@ table Setting | low: F64   | high: F64 {
   shrinks     | 0          | 100
   grows       | 0          | 1_000_000
   turns       | -360       | 360
+  rattles     | 0          | 100
   x           | -1_000_000 | 1_000_000
   y           | -1_000_000 | 1_000_000
   facing      | -360       | 360
@@ -42,7 +43,7 @@ table Setting | low: F64   | high: F64 {
 // The engine's stroke is always straight and always shows.
 const engine_settings: List<Setting> = [:long, :size]
 const carriage_settings: List<Setting> = [:long, :bend, :size, :ink]
-const customs: List<Setting> = [:mirrors, :shrinks, :grows, :turns]
+const customs: List<Setting> = [:mirrors, :shrinks, :grows, :turns, :rattles]
 const departure_settings: List<Setting> = [:x, :y, :facing, :scale]
 
 // Drawing squares its distances, which would overflow not far past this much growth.
@@ -117,6 +118,7 @@ fn read_stop(via: Word, words: [Word]) -> Stop {
     mirrors: value_of(given, :mirrors) is not none,
     zoom: shrinking * growing,
     turn: value_of(given, :turns) else 0,
+    rattle: (value_of(given, :rattles) else 0) / 100,
   }
 
   Stop { country, name: name_word, growth: given.first_where(each => each.setting == :grows)?.word }

@@ -6,7 +6,7 @@ const sample = """
   sleeper "Morpheus" bend -20 ink 50
   dining
   via "Upper Föhn" mirrors shrinks 50 turns 12
-  via Dunes grows 25
+  via Dunes grows 25 rattles 50
   """
 
 test "every kind of line is read" {
@@ -20,7 +20,7 @@ test "every kind of line is read" {
     ],
     route: [
       Country { name: "Upper Föhn", mirrors: true, zoom: 0.5, turn: 12 },
-      Country { name: "Dunes", zoom: 1.25 },
+      Country { name: "Dunes", zoom: 1.25, rattle: 0.5 },
     ],
   }
 

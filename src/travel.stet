@@ -1,5 +1,6 @@
 // Runs a journey: decides who moves, in what order, and where the pen goes.
 import math { tau }
+import random
 import ./geometry { Arc, Point }
 import ./journey { Act, Country, Departure, Journey, Stock }
 
@@ -21,7 +22,9 @@ pub fn Move.handedness(self) -> F64 {
 
 // Tells a move from every other, to seed whatever it leaves to chance. It doesn't depend on any
 // other carriage, so editing one can't reshuffle the rest.
-pub fn Move.serial(self) -> Int { (@leg <<% 32) ^ @position }
+fn serial(leg: Size, position: Size) -> Int { (leg <<% 32) ^ position }
+
+pub fn Move.serial(self) -> Int { serial(@leg, @position) }
 
 data Pose { at: Point, heading: F64 }
 
@@ -30,7 +33,13 @@ fn Pose.turned(self, angle: F64) -> Pose {
 }
 
 // `main_line` is where the last shunter left off, and is none until one has moved.
-data Pen { pose: Pose, main_line: Pose? = none, scale: F64, is_mirrored: Bool = false }
+data Pen {
+  pose: Pose,
+  main_line: Pose? = none,
+  scale: F64,
+  is_mirrored: Bool = false,
+  rattle: F64 = 0,
+}
 
 fn Pen.new(departure: Departure) -> Pen {
   Pen {
@@ -50,7 +59,14 @@ fn Pen.entering(self, country: Country) -> Pen {
     main_line: @main_line.map(pose => pose.turned(turn)),
     scale: @scale * country.zoom,
     is_mirrored: @is_mirrored != country.mirrors,
+    rattle: country.rattle,
   }
+}
+
+// A number between -1 and 1.
+fn jolt(leg: Size, position: Size) -> F64 {
+  var luck = random.new(serial(leg, position))
+  2 * luck.float() - 1
 }
 
 // Returns the move, and the pen as the move leaves it. A shunter goes back to the main line,
@@ -71,7 +87,7 @@ fn Pen.perform(self, act: Act, leg: Size, position: Size) -> (Move, Pen) {
     position,
     stock: act.stock,
     track,
-    size: act.size * @scale,
+    size: act.size * @scale * (1 + @rattle * jolt(leg, position)),
     ink: act.ink,
     is_mirrored: @is_mirrored,
   }

@@ -39,6 +39,14 @@ test "a second mirror undoes the first, and neither reverses a country's turn" {
   expect made.map(move => move.is_mirrored) == [true, true, true, false, false, true]
 }
 
+test "rough track varies the sizes in its own country, and leaves the pen's path alone" {
+  smooth = moves(journey_of([quarter, quarter], [plain(), plain()]))
+  rough = moves(journey_of([quarter, quarter], [Country { ..plain(), rattle: 0.5 }, plain()]))
+  expect rough.map(move => move.track) == smooth.map(move => move.track)
+  expect rough[1].size != rough[2].size and rough[1..3].all(move => 5 <= move.size <= 15)
+  expect rough[4].size == 10
+}
+
 test "a shunter extends the main line, and sends the rest of the train down a branch" {
   shunter = Act { stock: :shunter, long: 10, bend: 90, size: 1 }
   branch = Act { ..quarter, long: 100, bend: 0 }
