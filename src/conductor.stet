@@ -1,5 +1,6 @@
 // The conductor's notes: everything that's said to the author about a program.
 import unicode
+import ./journey { Departure }
 import ./parser { Mistake }
 
 // The fewest letters to add, drop or change to turn one word into the other.
@@ -84,5 +85,14 @@ pub fn note(file_name: Str, source: Str, mistake: Mistake) -> Text {
     {margin}{legible(line)}
     {indent}{underline}
     {remark(mistake)}
+    """
+}
+
+// This isn't a mistake, since the author may have meant to crop the picture.
+pub fn off_the_sheet(better: Departure) -> Text {
+  Departure { x, y, facing, scale } = better
+  """
+    A word from the conductor: we run off the edge of the sheet. Should you wish to see it all, try
+      from x {x} y {y} facing {facing} scale {scale}
     """
 }

@@ -2,6 +2,7 @@
 import cli
 import io
 import ./conductor
+import ./framing
 import ./halftone
 import ./page
 import ./parser
@@ -32,8 +33,13 @@ fn run(options: Options) -> u8 {
     return mistake_code
   }
 
-  svg = page.svg(journey, halftone.print(travel.moves(journey)))
+  moves = travel.moves(journey)
+  svg = page.svg(journey, halftone.print(moves))
   io.save_or_print(out, add => add(svg))
+  if framing.better_departure(journey.departure, moves) is some(better) {
+    io.print_error(conductor.off_the_sheet(better))
+  }
+
   0
 }
 

@@ -36,6 +36,14 @@ test "a mistake gets a note, and leaves the old picture alone" with scenarios {
   })
 }
 
+test "a picture that leaves the sheet is still drawn, with advice" with scenarios {
+  with_tool(() => {
+    result = run_command("", input: "from x 1190\nengine long 100\nvia Bohemia")
+    expect result.exit_code == 0 and result.stdout.ends_with("</svg>\n")
+    expect result.stderr.ends_with("try\n  from x 550 y 450 facing 90 scale 100\n")
+  })
+}
+
 test "a byte that isn't UTF-8 is blamed on its word" with scenarios {
   with_tool(() => {
     result = run_command("", input: concat(["engine\nvia F", [u8(0xf6)], "hn"]))

@@ -1,0 +1,42 @@
+import ./conductor
+import ./journey { Stock }
+import ./parser
+
+fn advice(source: Str) -> Departure? {
+  journey = parser.parse(source)
+  better_departure(journey.departure, travel.moves(journey))
+}
+
+// Whether the picture fits once the conductor's line has been typed in.
+fn fits_as_advised(from: Str, rest: Str) -> Bool {
+  better = advice("{from}\n{rest}") else return true
+  line = conductor.off_the_sheet(better).lines().last() else panic("the note has lines")
+  advice("{line}\n{rest}") is none
+}
+
+expect advice("engine\nsleeper\nvia A") is none
+expect advice("engine\nsleeper long 5000 ink 0\nvia A") is not none
+expect advice("from x 1190\nengine long 100\nvia A") == Departure { x: 550 }
+expect fits_as_advised("", "engine\n{"mail\n".repeat(300)}via A grows 100")
+expect fits_as_advised("from x -1000000 scale 1000000", "engine long 1000000\nvia A")
+expect fits_as_advised("from y 1000000 scale 0", "engine\nvia A")
+
+test "the advice makes the picture fit" (
+  carriages: List<(Stock, u16, i8, u16)>,
+  x: i16,
+  facing: u8,
+  growth: u8,
+) {
+  lines = carriages
+    .filter(carriage => carriage.0 != :engine)
+    .map(((stock, long, bend, size)) => "{stock.name} long {long} bend {bend} size {size}\n")
+  rest = "engine\n{lines.join("")}via A grows {growth}"
+
+  // A long train that grows this fast is refused, and has no picture to fit.
+  if (1 + F64(growth) / 100).powi(lines.size + 1) > 1e100 {
+    expect parser.parse(rest) fails parser.Mistake { problem: :overgrown, .. }
+    return
+  }
+
+  expect fits_as_advised("from x {x} facing {facing}", rest)
+}
