@@ -67,3 +67,19 @@ test "whatever fails, the saved picture is the old one or the new one" with scen
     check_all_or_nothing("short.train -o old.svg")
   })
 }
+
+const journeys = embed "../journeys/"
+
+test "each included journey fits the sheet, and ends in a stroke that can be seen" {
+  expect journeys.size >= 6
+  (_, source) = journeys[each(0..journeys.size)]
+  journey = parser.parse(source.utf8_lossy())
+  moves = travel.moves(journey)
+  expect framing.better_departure(journey.departure, moves) is none
+  var last_dots = 0
+  halftone.print(moves).each_dot((_, _, dot) => {
+    if dot.leg == journey.train.size - 1 { last_dots += 1 }
+  })
+
+  expect last_dots >= 8
+}
