@@ -97,12 +97,89 @@ fn Pen.perform(self, act: Act, leg: Size, position: Size) -> (Move, Pen) {
   (move, Pen { ..self, pose: arrived.turned(bend), main_line })
 }
 
+// `next` is the next carriage in the same country. Or else `move` was the last carriage's, and
+// `next` is the engine's in the next country, from where the pen stopped.
+spec fn follows(move: Move, next: Move, train_size: Int) -> Bool {
+  if move.position + 1 < train_size - move.leg {
+    next.leg == move.leg and next.position == move.position + 1
+  } else {
+    next.leg == move.leg + 1
+      and next.position == 0
+      and identical(next.track.start, move.track.end())
+  }
+}
+
+// The pen in the first country, when it's the turn of the carriage at `position`.
+spec fn opening_pen(journey: Journey, position: Int) -> Pen {
+  if position <= 0 or position > journey.train.size {
+    return Pen.new(journey.departure).entering(journey.route[0])
+  }
+
+  opening_pen(journey, position - 1).perform(journey.train[position - 1].act, 0, position - 1).1
+}
+
 // Every move of the night, in order.
 pub fn moves(journey: Journey) -> List<Move> {
+  claim terminates
+
+  // The whole train performs in the first country.
+  claim result.size >= journey.train.size
+  claim every at in 0..journey.train.size {
+    identical(result[at], opening_pen(journey, at).perform(journey.train[at].act, 0, at).0)
+  }
+
+  // Each border takes just the last carriage, and no carriage moves again once it's been left.
+  claim every at in 1..result.size { follows(result[at - 1], result[at], journey.train.size) }
+  claim every move in result {
+    move.leg + move.position < journey.train.size
+      and move.stock == journey.train[move.position].act.stock
+  }
+
+  // The night ends with the engine alone.
+  claim result.last() is some(last) and last.leg == journey.train.size - 1 and last.stock == :engine
+
   var made = List<Move>(), pen = Pen.new(journey.departure)
   for leg in 0..journey.train.size {
+    invariant if leg == 0 {
+      made.is_empty() and identical(pen, Pen.new(journey.departure))
+    } else {
+      made.size >= journey.train.size
+        and made.last() is some(last)
+        and last.leg == leg - 1
+        and last.position == journey.train.size - leg
+        and identical(pen.pose.at, last.track.end())
+    }
+
+    invariant every at in 0..min(made.size, journey.train.size) {
+      identical(made[at], opening_pen(journey, at).perform(journey.train[at].act, 0, at).0)
+    }
+
+    invariant every at in 1..made.size { follows(made[at - 1], made[at], journey.train.size) }
+
     pen = pen.entering(journey.country(leg))
     for position in 0..journey.train.size - leg {
+      invariant if leg == 0 {
+        made.size == position and identical(pen, opening_pen(journey, position))
+      } else {
+        made.size >= journey.train.size
+      }
+
+      invariant if leg > 0 or position > 0 {
+        made.last() is some(last)
+          and identical(pen.pose.at, last.track.end())
+          and if position == 0 {
+            last.leg == leg - 1 and last.position == journey.train.size - leg
+          } else {
+            last.leg == leg and last.position == position - 1
+          }
+      }
+
+      invariant every at in 0..min(made.size, journey.train.size) {
+        identical(made[at], opening_pen(journey, at).perform(journey.train[at].act, 0, at).0)
+      }
+
+      invariant every at in 1..made.size { follows(made[at - 1], made[at], journey.train.size) }
+
       (move, next) = pen.perform(journey.train[position].act, leg, position)
       made.push(move)
       pen = next
