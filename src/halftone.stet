@@ -3,6 +3,7 @@
 // ones.
 import ./figures
 import ./geometry { Point }
+import ./journey { Journey }
 import ./travel { Move }
 
 pub const sheet_width = 1200
@@ -64,6 +65,7 @@ fn window(move: Move) -> Window {
 }
 
 pub type Plate { rows: List<List<Dot?>> }
+  claim @rows.size == row_count and every dots in @rows { dots.size == column_count }
 
 fn Plate.new() -> Plate {
   Plate { rows: List.filled(row_count, List.filled(column_count, none)) }
@@ -81,18 +83,103 @@ pub fn Plate.each_dot(self, visit: fn(Int, Int, Dot)) {
   }
 }
 
-fn Plate.press(edit self, move: Move) {
+// The dot that a move would print here on bare paper.
+spec fn impression(move: Move, row: Row, column: Column) -> Dot? {
   reach = window(move)
-  for row in reach.top..reach.bottom {
-    edit dots = @rows[row]
-    for column in reach.left..reach.right {
-      if dots[column] is none { dots[column] = dot_at(move, row, column) }
-    }
+  if reach.top <= row < reach.bottom and reach.left <= column < reach.right {
+    dot_at(move, row, column)
+  } else {
+    none
   }
 }
 
+spec fn first_impression(moves: [Move], row: Row, column: Column) -> Dot? {
+  last = moves.last() else return none
+  first_impression(moves[..moves.size - 1], row, column) else impression(last, row, column)
+}
+
+fn press_row(edit dots: [Dot?], move: Move, row: Row, reach: Window) {
+  require dots.size == column_count, 0 <= reach.left, reach.right <= column_count
+  claim every column in 0..column_count {
+    dots[column]
+      == if reach.left <= column < reach.right {
+        (old dots)[column] else dot_at(move, row, column)
+      } else {
+        (old dots)[column]
+      }
+  }
+
+  for column in reach.left..reach.right {
+    if dots[column] is none { dots[column] = dot_at(move, row, column) }
+  }
+}
+
+fn Plate.press(edit self, move: Move) {
+  claim every row: Row, column: Column {
+    @dot(row, column) == ((old self).dot(row, column) else impression(move, row, column))
+  }
+
+  reach = window(move)
+  for row in reach.top..reach.bottom { press_row(edit @rows[row], move, row, reach) }
+}
+
 pub fn print(moves: [Move]) -> Plate {
+  claim terminates
+  claim every row: Row, column: Column {
+    result.dot(row, column) == first_impression(moves, row, column)
+  }
+
   var plate = Plate.new()
-  for move in moves { plate.press(move) }
+  for at, move in moves {
+    invariant every row: Row, column: Column {
+      plate.dot(row, column) == first_impression(moves[..at], row, column)
+    }
+
+    plate.press(move)
+  }
+
   plate
+}
+
+proof fn first_impressions_last(moves: [Move], count: Int, row: Row, column: Column) {
+  require 0 <= count <= moves.size
+  claim if first_impression(moves[..count], row, column) is some(dot) {
+    first_impression(moves, row, column) == dot
+  }
+
+  if count < moves.size {
+    first_impressions_last(moves[..moves.size - 1], count, row, column)
+  }
+}
+
+// Change the carriage at `position`, and any behind it. Every dot that was printed before its first
+// move is still there, just as it was, when the changed journey is over.
+pub proof fn earlier_dots_are_kept(
+  before: Journey,
+  after: Journey,
+  position: Size,
+  row: Row,
+  column: Column,
+) {
+  require travel.begin_alike(before, after, position)
+  claim if print(travel.moves(before)[..position]).dot(row, column) is some(dot) {
+    print(travel.moves(after)).dot(row, column) == dot
+  }
+
+  travel.earlier_moves_are_kept(before, after, position)
+  first_impressions_last(travel.moves(after), position, row, column)
+}
+
+// Those dots are all in the first country, where a dot's size and ink don't depend on the train's
+// length.
+pub proof fn dusk_is_the_same(tone: Tone, legs: Size, other_legs: Size) {
+  require legs > 0, other_legs > 0
+  claim dawn(0, legs) == 0 and dot_radius(tone, 0, legs) == dot_radius(tone, 0, other_legs)
+}
+
+// A tone never prints heavier later in the night, and at dawn it prints lighter than at dusk.
+pub proof fn dots_thin_toward_dawn(tone: Tone, earlier: Size, later: Size, legs: Size) {
+  require earlier < later < legs
+  claim dot_radius(tone, later, legs) <= dot_radius(tone, earlier, legs)
+  claim dot_radius(tone, legs - 1, legs) < dot_radius(tone, 0, legs)
 }

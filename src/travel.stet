@@ -188,3 +188,29 @@ pub fn moves(journey: Journey) -> List<Move> {
 
   made
 }
+
+// The two journeys start in the same way, and agree about their first `count` carriages.
+pub spec fn begin_alike(a: Journey, b: Journey, count: Int) -> Bool {
+  0 <= count <= a.train.size
+    and count <= b.train.size
+    and identical(a.departure, b.departure)
+    and identical(a.route[0], b.route[0])
+    and every at in 0..count { identical(a.train[at].act, b.train[at].act) }
+}
+
+proof fn opening_pens_agree(a: Journey, b: Journey, count: Int, position: Int) {
+  require begin_alike(a, b, count), 0 <= position <= count
+  claim identical(opening_pen(a, position), opening_pen(b, position))
+
+  if position > 0 { opening_pens_agree(a, b, count, position - 1) }
+}
+
+// No carriage has any say in the moves before its first.
+pub proof fn earlier_moves_are_kept(a: Journey, b: Journey, count: Size) {
+  require begin_alike(a, b, count)
+  claim identical(moves(a)[..count], moves(b)[..count])
+
+  prove every at in 0..count { identical(opening_pen(a, at), opening_pen(b, at)) } by {
+    opening_pens_agree(a, b, count, at)
+  }
+}
