@@ -73,6 +73,8 @@ fn remark(mistake: Mistake) -> Text {
 
 // Shows the line that has the mistake, underlines the word, and says what would help.
 pub fn note(file_name: Str, source: Str, mistake: Mistake) -> Text {
+  claim terminates
+
   word = mistake.word
   line = if word.text.is_empty() { "" } else { source.lines()[word.line - 1] }
   before = legible(line[..word.start])

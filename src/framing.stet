@@ -31,6 +31,7 @@ fn shortened(number: F64) -> F64 {
 // Returns a departure that centers the picture, and shrinks it if need be, or none if it fits now.
 pub fn better_departure(departure: Departure, moves: [Move]) -> Departure? {
   require moves.size > 0
+  claim terminates
 
   bounds = extent(moves)
   if sheet.joined(bounds) == sheet { return none }

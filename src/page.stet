@@ -46,6 +46,8 @@ fn headline(journey: Journey) -> Html {
 }
 
 pub fn svg(journey: Journey, plate: Plate) -> Text {
+  claim terminates
+
   width = sheet_width + 2 * margin
   timetable_top = picture_top + sheet_height
   height = timetable_top + timetable.height(journey) + margin

@@ -200,6 +200,8 @@ fn check_route(stops: [Stop], legs: Size) {
 }
 
 pub fn parse(source: Str) -> Journey {
+  claim terminates
+
   var draft = Draft {}, first_word: Word? = none
   for index, line in source.lines() {
     found = words.of_line(line, index + 1)

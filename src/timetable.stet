@@ -3,6 +3,7 @@ import markup
 import ./halftone { sheet_width }
 import ./journey { Journey }
 import ./newsprint { black, fitting_size }
+import ./travel
 
 // Every train leaves at 21:00 and reaches the coast at 06:00, however many countries lie between.
 const departure_minute = 21 * 60
@@ -18,6 +19,22 @@ pub data Entry { leg: Size, position: Size, country: Text }
 
 // One entry for each carriage, in the order that they're uncoupled. The engine's is last.
 pub fn entries(journey: Journey) -> List<Entry> {
+  claim result.size == journey.train.size
+  claim every at, entry in result {
+    entry.position == journey.train.size - 1 - at
+      and entry.country == journey.route[entry.leg % journey.route.size].name
+  }
+
+  // A carriage did move in the country that it's listed in, and never moved after that.
+  claim if travel.moves(journey) returns moves {
+    every entry in result {
+      moves.any(move => move.position == entry.position and move.leg == entry.leg)
+        and every move in moves {
+          if move.position == entry.position { move.leg <= entry.leg }
+        }
+    }
+  }
+
   legs = journey.train.size
   List.filled_by(legs, leg => {
     Entry { leg, position: legs - 1 - leg, country: journey.country(leg).name }

@@ -109,6 +109,10 @@ spec fn follows(move: Move, next: Move, train_size: Int) -> Bool {
   }
 }
 
+pub spec fn has_last_carriage(made: [Move], leg: Int, train_size: Int) -> Bool {
+  made.any(move => move.leg == leg and move.position == train_size - 1 - leg)
+}
+
 // The pen in the first country, when it's the turn of the carriage at `position`.
 spec fn opening_pen(journey: Journey, position: Int) -> Pen {
   if position <= 0 or position > journey.train.size {
@@ -135,6 +139,9 @@ pub fn moves(journey: Journey) -> List<Move> {
       and move.stock == journey.train[move.position].act.stock
   }
 
+  // The last carriage has its turn in every country.
+  claim every leg in 0..journey.train.size { has_last_carriage(result, leg, journey.train.size) }
+
   // The night ends with the engine alone.
   claim result.last() is some(last) and last.leg == journey.train.size - 1 and last.stock == :engine
 
@@ -155,6 +162,7 @@ pub fn moves(journey: Journey) -> List<Move> {
     }
 
     invariant every at in 1..made.size { follows(made[at - 1], made[at], journey.train.size) }
+    invariant every past in 0..leg { has_last_carriage(made, past, journey.train.size) }
 
     pen = pen.entering(journey.country(leg))
     for position in 0..journey.train.size - leg {
@@ -179,6 +187,7 @@ pub fn moves(journey: Journey) -> List<Move> {
       }
 
       invariant every at in 1..made.size { follows(made[at - 1], made[at], journey.train.size) }
+      invariant every past in 0..leg { has_last_carriage(made, past, journey.train.size) }
 
       (move, next) = pen.perform(journey.train[position].act, leg, position)
       made.push(move)
