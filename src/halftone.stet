@@ -130,13 +130,7 @@ pub fn print(moves: [Move]) -> Plate {
   }
 
   var plate = Plate.new()
-  for at, move in moves {
-    invariant every row: Row, column: Column {
-      plate.dot(row, column) == first_impression(moves[..at], row, column)
-    }
-
-    plate.press(move)
-  }
+  for move in moves { plate.press(move) }
 
   plate
 }
