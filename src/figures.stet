@@ -124,6 +124,7 @@ fn star(move: Move, point: Point) -> F64 {
 }
 
 pub fn tone(move: Move, point: Point) -> F64 {
+  if move.ink == 0 { return 0 }
   full = match move.stock {
     :engine | :shunter => bare_stroke(move, point)
     :sleeper => long_curve(move, point)
