@@ -18,3 +18,18 @@
 5. The dots thin toward dawn: the same move never prints heavier in a later country.
 6. The timetable shows each carriage in the country where it really made its last move.
 7. A mistake gets a courteous note that points to the exact word, and never a crash or half a picture.
+
+## Other rules
+- Only a program's first mistake is reported, and then nothing is printed or saved.
+- The same program always gives the same picture. Chance depends only on a move's country number, its
+  carriage's place in the train, and where it is on the sheet.
+- The engine's last stroke slips behind earlier figures like any other, so a journey can hide it.
+- Every train leaves at 21:00 and arrives at 06:00, with equal time in each country. The ink warms
+  from blue-black to red over the night.
+- A carriage spends the night in the country of its last move.
+- Numbers may have decimals. Angles run from -360 to 360, `ink`, `shrinks` and `rattles` from 0 to
+  100, `x` and `y` a million either way, and the rest from 0 to a million.
+- A train whose customs grow it more than 10^100 times is a mistake, since its numbers would overflow.
+- Lines and discs never get too thin for the dots to show, however far the train shrinks.
+- A name can't be blank, or hold control characters or bytes that aren't UTF-8.
+- The picture is never saved over the journey that was named.
