@@ -1,4 +1,6 @@
 // Runs a journey: decides who moves, in what order, and where the pen goes.
+part travel_rules
+
 import math { tau }
 import random
 import ./geometry { Arc, Point }
@@ -63,8 +65,9 @@ fn Pen.entering(self, country: Country) -> Pen {
   }
 }
 
-// A number between -1 and 1.
 fn jolt(leg: Size, position: Size) -> F64 {
+  claim -1 <= result <= 1
+
   var luck = random.new(serial(leg, position))
   2 * luck.float() - 1
 }
@@ -113,13 +116,33 @@ pub spec fn has_last_carriage(made: [Move], leg: Int, train_size: Int) -> Bool {
   made.any(move => move.leg == leg and move.position == train_size - 1 - leg)
 }
 
-// The pen in the first country, when it's the turn of the carriage at `position`.
-spec fn opening_pen(journey: Journey, position: Int) -> Pen {
-  if position <= 0 or position > journey.train.size {
-    return Pen.new(journey.departure).entering(journey.route[0])
+// The pen in the country of `leg`, when it's the turn of the carriage at `position`.
+spec fn pen_before(journey: Journey, leg: Int, position: Int) -> Pen {
+  decreases (leg, position)
+
+  legs = journey.train.size
+  if not (0 <= leg < legs and 0 <= position <= legs - leg) { return Pen.new(journey.departure) }
+  if position > 0 {
+    act = journey.train[position - 1].act
+    return pen_before(journey, leg, position - 1).perform(act, leg, position - 1).1
   }
 
-  opening_pen(journey, position - 1).perform(journey.train[position - 1].act, 0, position - 1).1
+  arriving = if leg == 0 {
+    Pen.new(journey.departure)
+  } else {
+    pen_before(journey, leg - 1, legs - leg + 1)
+  }
+
+  arriving.entering(journey.route[leg % journey.route.size])
+}
+
+spec fn is_as_planned(journey: Journey, move: Move) -> Bool {
+  move.leg + move.position < journey.train.size
+    and identical(
+      move,
+      pen_before(journey, move.leg, move.position)
+        .perform(journey.train[move.position].act, move.leg, move.position).0,
+    )
 }
 
 // Every move of the night, in order.
@@ -128,9 +151,10 @@ pub fn moves(journey: Journey) -> List<Move> {
 
   // The whole train performs in the first country.
   claim result.size >= journey.train.size
-  claim every at in 0..journey.train.size {
-    identical(result[at], opening_pen(journey, at).perform(journey.train[at].act, 0, at).0)
-  }
+  claim every at in 0..journey.train.size { result[at].leg == 0 and result[at].position == at }
+
+  // One pen makes every move. travel_rules.stet says what that means for the picture.
+  claim every move in result { is_as_planned(journey, move) }
 
   // Each border takes just the last carriage, and no carriage moves again once it's been left.
   claim every at in 1..result.size { follows(result[at - 1], result[at], journey.train.size) }
@@ -155,22 +179,20 @@ pub fn moves(journey: Journey) -> List<Move> {
         and last.leg == leg - 1
         and last.position == journey.train.size - leg
         and identical(pen.pose.at, last.track.end())
+        and identical(pen, pen_before(journey, leg - 1, journey.train.size - leg + 1))
     }
 
     invariant every at in 0..min(made.size, journey.train.size) {
-      identical(made[at], opening_pen(journey, at).perform(journey.train[at].act, 0, at).0)
+      made[at].leg == 0 and made[at].position == at
     }
 
+    invariant every move in made { is_as_planned(journey, move) }
     invariant every at in 1..made.size { follows(made[at - 1], made[at], journey.train.size) }
 
     pen = pen.entering(journey.country(leg))
     for position in 0..journey.train.size - leg {
-      invariant if leg == 0 {
-        made.size == position and identical(pen, opening_pen(journey, position))
-      } else {
-        made.size >= journey.train.size
-      }
-
+      invariant identical(pen, pen_before(journey, leg, position))
+      invariant if leg == 0 { made.size == position } else { made.size >= journey.train.size }
       invariant if leg > 0 or position > 0 {
         made.last() is some(last)
           and identical(pen.pose.at, last.track.end())
@@ -204,5 +226,5 @@ pub proof fn earlier_moves_are_kept(a: Journey, b: Journey, count: Size) {
   require begin_alike(a, b, count)
   claim identical(moves(a)[..count], moves(b)[..count])
 
-  prove every at in 0..count { identical(opening_pen(a, at), opening_pen(b, at)) }
+  prove every at in 0..count { identical(pen_before(a, 0, at), pen_before(b, 0, at)) }
 }

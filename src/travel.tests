@@ -62,3 +62,70 @@ test "the pen never jumps without a shunter" (settings: List<(u8, i8)>, turn: i8
   made = moves(journey_of(acts, [Country { ..plain(), zoom: 0.9, turn: F64(turn), mirrors }]))
   for at in 1..made.size { expect made[at].track.start == made[at - 1].track.end() }
 }
+
+// The claims take it on trust that a track ends where `Arc.end` says. This walker knows no formula
+// for an arc, and takes many short steps. Its bearing is in degrees from the x axis.
+data Walker { x: F64, y: F64, bearing: F64 }
+
+fn Walker.walk(edit self, length: F64, bend: F64) {
+  for _ in 0..500 {
+    @bearing += bend / 1000
+    @x += length / 500 * @bearing.to_radians().cos()
+    @y += length / 500 * @bearing.to_radians().sin()
+    @bearing += bend / 1000
+  }
+}
+
+data Wagon { is_shunter: Bool, long: u8, bend: i8 }
+type Wagons = List<Wagon> where it.size <= 12
+data Border { mirrors: Bool, growth: i8, turn: i8 }
+type Borders = List<Border> where 1 <= it.size <= 4
+
+test "every move ends where a walker who follows the README arrives" (
+  wagons: Wagons,
+  borders: Borders,
+) {
+  acts = wagons.map(wagon => Act {
+    stock: if wagon.is_shunter { :shunter } else { :sleeper },
+    long: F64(wagon.long),
+    bend: F64(wagon.bend) * 2.8,
+    size: 1,
+  })
+
+  route = borders.map(border => Country {
+    ..plain(),
+    mirrors: border.mirrors,
+    zoom: 1 + F64(border.growth) / 1000,
+    turn: F64(border.turn) * 2.8,
+  })
+
+  journey = journey_of(acts, route)
+  made = moves(journey)
+  var train = copy journey.train, walker = Walker { x: 0, y: 0, bearing: 0 }
+  var main_line: Walker? = none, scale = 1.0, side = 1.0, borders_passed = 0, at = 0
+  while not train.is_empty() {
+    country = route[borders_passed % route.size]
+    scale *= country.zoom
+    if country.mirrors { side = -side }
+    walker.bearing += country.turn
+    if edit main_line is some(line) { line.bearing += country.turn }
+    for Carriage { act, .. } in train {
+      if act.stock == :shunter {
+        walker = main_line else walker
+        walker.walk(act.long * scale, 0)
+        main_line = copy walker
+        walker.bearing += act.bend * side
+      } else {
+        walker.walk(act.long * scale, act.bend * side)
+      }
+
+      expect made[at].track.end().distance(Point { x: walker.x, y: walker.y }) < 0.1
+      at += 1
+    }
+
+    _ = train.pop()
+    borders_passed += 1
+  }
+
+  expect made.size == at
+}
