@@ -73,13 +73,21 @@ fn remark(mistake: Mistake) -> Text {
 
 // Shows the line that has the mistake, underlines the word, and says what would help.
 pub fn note(file_name: Str, source: Str, mistake: Mistake) -> Text {
+  proved require mistake.points_into(source)
   claim terminates
+  claim never panics
+
+  // The note opens with the word's line and column. A column counts characters, from 1.
+  claim if mistake.word.stands_in(source) {
+    column = source.lines()[mistake.word.line - 1][..mistake.word.start].char_count() + 1
+    result.starts_with("{legible(file_name)}:{mistake.word.line}:{column}: ")
+  }
 
   word = mistake.word
   line = if word.text.is_empty() { "" } else { source.lines()[word.line - 1] }
-  before = legible(line[..word.start])
+  before = line[..word.start]
   margin = "  {word.line} | "
-  indent = " ".repeat(margin.size + unicode.display_width(before))
+  indent = " ".repeat(margin.size + unicode.display_width(legible(before)))
   underline = "^".repeat(max(unicode.display_width(legible(word.text)), 1))
   """
     {legible(file_name)}:{word.line}:{before.char_count() + 1}: a note from the conductor

@@ -41,3 +41,59 @@ test "any text is either a journey or gets a note" (source: Text) {
     return
   }
 }
+
+test "each problem has its own remark" {
+  (source, wanted) = each(
+    ("engine long 1 long 2", "Pardon me, but I already have a \"long\" from you."),
+    ("engine size", "Pardon me, but \"size\" is expecting a number."),
+    ("engine long far", "Forgive me, but I can't read \"far\" as a number."),
+    (
+      "via A turns 400",
+      "I'm sorry, but \"turns\" only runs from -360 to 360. Could you bring \"400\"",
+    ),
+    ("via", "Pardon me, but I need a name for the timetable here."),
+    ("via \"Far", "Excuse me, but this name has been left open."),
+    ("via A\u{7}", "Forgive me, but this name is smudged."),
+    ("via A", "Good evening. I can't find a train here."),
+    ("mail", "I'm sorry, but \"mail\" has nothing to pull it."),
+    ("engine\nengine", "I'm sorry, but we run with a single engine."),
+    ("engine\ntank", "Pardon me, but the train has nowhere to go after \"tank\"."),
+    ("engine\n{"mail\n".repeat(30)}via A grows 1000000", "I'm sorry, but the train \"grows\" here"),
+  )
+
+  expect remark_on(source).starts_with(wanted)
+}
+
+// Names, each with the count of its characters and its width on a terminal.
+const awkward_names: List<(Text, Int, Int)> = [
+  ("Alba", 4, 4),
+  ("\"# é\"", 5, 5),
+  ("日本", 2, 4),
+  ("e\u{301}", 2, 1),
+  ("🚂", 1, 2),
+]
+
+type Few = Int where 0 <= it < 12
+
+test "wherever a stray word is put, the note gives its place and underlines all of it" (
+  lines_above: Few,
+  indent: Few,
+  name_choice: u8,
+  stray_choice: u8,
+  has_tabs: Bool,
+  has_returns: Bool,
+) {
+  (name, name_length, name_width) = awkward_names[Int(name_choice) % awkward_names.size]
+  (stray, _, stray_width) = awkward_names[Int(stray_choice) % awkward_names.size]
+  gap = if has_tabs { "\t" } else { " " }
+  ending = if has_returns { "\r\n" } else { "\n" }
+  above = List.filled_by(lines_above, at => ["mail", "", "# é"][at % 3] + ending).join("")
+  line = "{gap.repeat(indent)}via{gap}{name} {stray} mirrors # {stray}"
+  margin = "  {lines_above + 2} | "
+  expect note_on("engine{ending}{above}{line}{ending}oops").lines()[..4] == [
+    "owl.train:{lines_above + 2}:{indent + name_length + 6}: a note from the conductor",
+    "",
+    margin + line.replace("\t", " "),
+    " ".repeat(margin.size + indent + name_width + 5) + "^".repeat(stray_width),
+  ]
+}

@@ -21,6 +21,17 @@ pub type Problem =
   | never_reached(country_count: Size)
   | overgrown
 
+// The word that's blamed is in the program, unless the program has no words at all.
+pub spec fn Mistake.points_into(self, source: Str) -> Bool {
+  @word.stands_in(source) or (@word == no_word and @problem == :no_train and has_no_words(source))
+}
+
+const no_word = Word { text: "", line: 1, start: 0 }
+
+spec fn has_no_words(source: Str) -> Bool {
+  every index, line in source.lines() { words.of_line(line, index + 1).is_empty() }
+}
+
 fn mistake(word: Word, problem: Problem) -> Mistake { Mistake { word, problem } }
 
 // The words that may follow the start of a line. Each takes a number in its range, but `mirrors`.
@@ -66,6 +77,11 @@ fn read_number(word: Word, setting: Setting) -> F64 {
 }
 
 fn read_settings(owner: Word, words: [Word], allowed: [Setting]) -> List<Given> {
+  claim if fails Mistake(found) { words.has(found.word) }
+  claim if succeeds {
+    every each in result { words.has(each.word) }
+  }
+
   var given = List<Given>(), at: Size = 0
   while at < words.size {
     word = words[at]
@@ -107,6 +123,11 @@ fn read_name(word: Word) -> Text {
 data Stop { country: Country, name: Word, growth: Word? }
 
 fn read_stop(via: Word, words: [Word]) -> Stop {
+  claim if fails Mistake(found) { found.word == via or words.has(found.word) }
+  claim if succeeds {
+    words.has(result.name) and if result.growth is some(word) { words.has(word) }
+  }
+
   name_word = words.first() else fail mistake(via, :missing_name)
   if customs.any(custom => custom.name == name_word.text) { fail mistake(via, :missing_name) }
   name = read_name(name_word)
@@ -167,7 +188,16 @@ data Draft {
   stops: List<Stop> = [],
 }
 
+// Every word that's been kept for a later note is in the program.
+spec fn Draft.quotes(self, source: Str) -> Bool {
+  (if @last_carriage is some(word) { word.stands_in(source) }) and every stop in @stops {
+    stop.name.stands_in(source) and if stop.growth is some(word) { word.stands_in(source) }
+  }
+}
+
 fn Draft.add_line(edit self, head: Word, rest: [Word]) {
+  claim if fails Mistake(found) { found.word == head or rest.has(found.word) }
+
   if Stock.from_name(head.text) is some(stock) {
     if @train.is_empty() and stock != :engine { fail mistake(head, :engine_not_first) }
     if not @train.is_empty() and stock == :engine { fail mistake(head, :second_engine) }
@@ -189,6 +219,9 @@ fn Draft.add_line(edit self, head: Word, rest: [Word]) {
 
 fn check_route(stops: [Stop], legs: Size) {
   require stops.size > 0
+  claim if fails Mistake(found) {
+    any stop in stops { found.word == stop.name or stop.growth == found.word }
+  }
 
   if stops.get(legs) is some(stop) { fail mistake(stop.name, :never_reached(legs)) }
   var zoom = 1.0
@@ -201,17 +234,25 @@ fn check_route(stops: [Stop], legs: Size) {
 
 pub fn parse(source: Str) -> Journey {
   claim terminates
+  claim if fails Mistake(found) { found.points_into(source) }
 
   var draft = Draft {}, first_word: Word? = none
   for index, line in source.lines() {
-    found = words.of_line(line, index + 1)
-    head = found.first() else continue
+    invariant draft.quotes(source)
+    invariant match first_word {
+      some(word) => word.stands_in(source)
+      none => every before in 0..index {
+        words.of_line(source.lines()[before], before + 1).is_empty()
+      }
+    }
+
+    on_line = words.of_line(line, index + 1)
+    head = on_line.first() else continue
     if first_word is none { first_word = head }
-    draft.add_line(head, found[1..])
+    draft.add_line(head, on_line[1..])
   }
 
-  last_carriage = draft.last_carriage
-    else fail mistake(first_word else Word { text: "", line: 1, start: 0 }, :no_train)
+  last_carriage = draft.last_carriage else fail mistake(first_word else no_word, :no_train)
   if draft.stops.is_empty() { fail mistake(last_carriage, :no_route) }
   check_route(draft.stops, draft.train.size)
   Journey {

@@ -5,6 +5,15 @@ pub data Word { text: Text, line: Int, start: Size }
 
 pub fn Word.is_quoted(self) -> Bool { @text.starts_with("\"") }
 
+pub spec fn Word.stands_on(self, line: Str) -> Bool {
+  @text.size > 0 and line.is_boundary(@start) and appears_at(line, @text, @start)
+}
+
+// The word really is at the line and the offset that it gives.
+pub spec fn Word.stands_in(self, source: Str) -> Bool {
+  1 <= @line <= source.lines().size and @stands_on(source.lines()[@line - 1])
+}
+
 // Where the word that begins at `start` ends. A quote that's never closed runs to the line's end.
 fn word_end(line: [u8], start: Size) -> Size {
   require start < line.size
@@ -22,8 +31,22 @@ fn word_end(line: [u8], start: Size) -> Size {
 
 // The words of one line, up to any comment.
 pub fn of_line(line: Str, number: Int) -> List<Word> {
+  claim every word in result { word.line == number and word.stands_on(line) }
+
+  // Nothing but spaces and a comment is passed over.
+  claim every at in 0..line.size {
+    line[at] is ' ' | '\t'
+      or line[..at + 1].has('#')
+      or any word in result { word.start <= at < word.start + word.text.size }
+  }
+
   var words = List<Word>(), at: Size = 0
   while at < line.size and line[at] != '#' {
+    invariant every done in 0..at {
+      line[done] is ' ' | '\t'
+        or any word in words { word.start <= done < word.start + word.text.size }
+    }
+
     if line[at] is ' ' | '\t' {
       at += 1
     } else {
