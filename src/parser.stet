@@ -1,6 +1,9 @@
 // Reads a program, or finds its first mistake and the word that's to blame.
+part grammar
+
 import ./journey { Act, Carriage, Country, Departure, Journey, Stock }
-import ./words { Word }
+import ./travel
+import ./words { Word, spellings, texts_of }
 
 pub data Mistake { word: Word, problem: Problem }
 
@@ -29,7 +32,7 @@ pub spec fn Mistake.points_into(self, source: Str) -> Bool {
 const no_word = Word { text: "", line: 1, start: 0 }
 
 spec fn has_no_words(source: Str) -> Bool {
-  every index, line in source.lines() { words.of_line(line, index + 1).is_empty() }
+  every line in source.lines() { spellings(line).is_empty() }
 }
 
 fn mistake(word: Word, problem: Problem) -> Mistake { Mistake { word, problem } }
@@ -82,8 +85,15 @@ fn read_settings(owner: Word, words: [Word], allowed: [Setting]) -> List<Given> 
     every each in result { words.has(each.word) }
   }
 
+  claim if succeeds {
+    every setting: Setting { is_read(result, texts_of(words), setting) }
+  }
+
   var given = List<Given>(), at: Size = 0
   while at < words.size {
+    invariant at <= words.size
+    invariant every setting: Setting { is_read(given, texts_of(words)[..at], setting) }
+
     word = words[at]
     setting = allowed.first_where(each => each.name == word.text)
       else fail mistake(word, :unknown_setting(owner.text, allowed.map(each => "{each.name}")))
@@ -108,6 +118,8 @@ pub fn is_smudge(character: Char) -> Bool {
 }
 
 fn read_name(word: Word) -> Text {
+  claim if succeeds { result.bytes == name_in(word.text) }
+
   name = if word.is_quoted() {
     word.text.trim_prefix("\"").strip_suffix("\"") else fail mistake(word, :unclosed_name)
   } else {
@@ -123,6 +135,7 @@ fn read_name(word: Word) -> Text {
 data Stop { country: Country, name: Word, growth: Word? }
 
 fn read_stop(via: Word, words: [Word]) -> Stop {
+  claim if succeeds { describes_country(texts_of(words), result.country) }
   claim if fails Mistake(found) { found.word == via or words.has(found.word) }
   claim if succeeds {
     words.has(result.name) and if result.growth is some(word) { words.has(word) }
@@ -146,6 +159,10 @@ fn read_stop(via: Word, words: [Word]) -> Stop {
 }
 
 fn read_carriage(stock: Stock, head: Word, words: [Word]) -> Carriage {
+  claim if succeeds {
+    result.act.stock == stock and describes_carriage(texts_of(words), result)
+  }
+
   is_named = words.first() is some(first) and first.is_quoted()
   name: Text? = if is_named { read_name(words[0]) } else { none }
   allowed = if stock == :engine { engine_settings[..] } else { carriage_settings[..] }
@@ -163,6 +180,8 @@ fn read_carriage(stock: Stock, head: Word, words: [Word]) -> Carriage {
 }
 
 fn read_departure(head: Word, words: [Word]) -> Departure {
+  claim if succeeds { describes_departure(texts_of(words), result) }
+
   given = read_settings(head, words, departure_settings)
   usual = Departure {}
   Departure {
@@ -197,6 +216,7 @@ spec fn Draft.quotes(self, source: Str) -> Bool {
 
 fn Draft.add_line(edit self, head: Word, rest: [Word]) {
   claim if fails Mistake(found) { found.word == head or rest.has(found.word) }
+  claim if succeeds { @adds_to(old self, head.text, texts_of(rest)) }
 
   if Stock.from_name(head.text) is some(stock) {
     if @train.is_empty() and stock != :engine { fail mistake(head, :engine_not_first) }
@@ -235,21 +255,26 @@ fn check_route(stops: [Stop], legs: Size) {
 pub fn parse(source: Str) -> Journey {
   claim terminates
   claim if fails Mistake(found) { found.points_into(source) }
+  claim if succeeds { describes(source.lines(), result) }
 
   var draft = Draft {}, first_word: Word? = none
   for index, line in source.lines() {
+    invariant draft.is_read_from(source.lines()[..index])
     invariant draft.quotes(source)
     invariant match first_word {
       some(word) => word.stands_in(source)
-      none => every before in 0..index {
-        words.of_line(source.lines()[before], before + 1).is_empty()
-      }
+      none => every blank in source.lines()[..index] { spellings(blank).is_empty() }
     }
 
     on_line = words.of_line(line, index + 1)
-    head = on_line.first() else continue
-    if first_word is none { first_word = head }
-    draft.add_line(head, on_line[1..])
+    spec before = draft
+    if on_line.first() is some(head) {
+      if first_word is none { first_word = head }
+      draft.add_line(head, on_line[1..])
+      prove texts_of(on_line[1..]) == spellings(line)[1..]
+    }
+
+    proof one_more_line(before, draft, source.lines(), index)
   }
 
   last_carriage = draft.last_carriage else fail mistake(first_word else no_word, :no_train)

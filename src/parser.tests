@@ -1,3 +1,5 @@
+import ./programs { Cars, Lands }
+
 const sample = """
   train "The Owl"  # A comment.
   from x 100 y 200.5 facing -45 scale 80
@@ -97,4 +99,16 @@ test "a damaged program is read or blamed on a word that's there" (position: u16
     expect source.lines()[e.word.line - 1][e.word.start..].starts_with(e.word.text)
     return
   }
+}
+
+// The claims say what an accepted program means, and a parser that refused them all would meet
+// them.
+test "a well-formed program is accepted, whichever comes first of its train and its route" (
+  cars: Cars,
+  lands: Lands,
+) {
+  train = "engine\n{programs.train(cars)}"
+  route = programs.route(lands.first_items(cars.size + 1))
+  journey = parse(train + route)
+  expect journey.train.size == cars.size + 1 and parse(route + train) == journey
 }

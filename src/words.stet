@@ -29,8 +29,29 @@ fn word_end(line: [u8], start: Size) -> Size {
   start + 1 + length
 }
 
+// A line's words, without their places. Spaces part them, a quoted name is one word, and a #
+// outside quotes begins a comment.
+pub spec fn spellings(line: [u8]) -> List<List<u8>> {
+  decreases line.size
+
+  first = line.first() else return []
+  if first == '#' { return [] }
+  if first is ' ' | '\t' { return spellings(line[1..]) }
+  rest = line[1..]
+  more = if first == '"' {
+    if rest.find('"') is some(closing) { closing + 1 } else { rest.size }
+  } else {
+    rest.find_where(byte => byte is ' ' | '\t' | '#' | '"') else rest.size
+  }
+
+  [line[..1 + more]] + spellings(line[1 + more..])
+}
+
+pub spec fn texts_of(words: [Word]) -> List<List<u8>> { words.map(word => word.text.bytes) }
+
 // The words of one line, up to any comment.
 pub fn of_line(line: Str, number: Int) -> List<Word> {
+  claim texts_of(result) == spellings(line)
   claim every word in result { word.line == number and word.stands_on(line) }
 
   // Nothing but spaces and a comment is passed over.
@@ -42,6 +63,7 @@ pub fn of_line(line: Str, number: Int) -> List<Word> {
 
   var words = List<Word>(), at: Size = 0
   while at < line.size and line[at] != '#' {
+    invariant texts_of(words) + spellings(line.bytes[at..]) == spellings(line)
     invariant every done in 0..at {
       line[done] is ' ' | '\t'
         or any word in words { word.start <= done < word.start + word.text.size }

@@ -1,0 +1,212 @@
+// What a program's text means, as the README tells it. Each line is read by itself.
+part of parser
+
+spec fn number_after(texts: [List<u8>], name: Str) -> F64? {
+  at = try texts.find(name.bytes)
+  number = try texts.get(at + 1)
+  if number.size > Size.max_items() { return none }  // Only a proof's lists can be this long.
+  number.to_float()
+}
+
+// `given` has the setting just if `texts` names it, and then has the number that follows it.
+spec fn is_read(given: [Given], texts: [List<u8>], setting: Setting) -> Bool {
+  match given.first_where(each => each.setting == setting) {
+    some(found) => texts.has(setting.name.bytes)
+      and (setting == :mirrors or identical(number_after(texts, setting.name), found.value))
+    none => not texts.has(setting.name.bytes)
+  }
+}
+
+spec fn name_in(text: [u8]) -> [u8] {
+  if text.size >= 2 and text[0] == '"' { text[1..text.size - 1].trim() } else { text.trim() }
+}
+
+// In the next three, `texts` is the words after the line's first.
+spec fn describes_carriage(texts: [List<u8>], carriage: Carriage) -> Bool {
+  opaque
+
+  is_named = texts.size > 0 and texts[0].starts_with("\"")
+  settings = if is_named { texts[1..] } else { texts }
+  act = carriage.act
+  (if is_named {
+    carriage.name is some(name) and name.bytes == name_in(texts[0])
+  } else {
+    carriage.name is none
+  })
+    and identical(act.long, number_after(settings, "long") else act.stock.long)
+    and identical(act.bend, number_after(settings, "bend") else act.stock.bend)
+    and identical(act.size, number_after(settings, "size") else act.stock.size)
+    and identical(act.ink, number_after(settings, "ink") else 100)
+}
+
+spec fn describes_country(texts: [List<u8>], country: Country) -> Bool {
+  opaque
+
+  if texts.is_empty() { return false }
+  settings = texts[1..]
+  shrinks = number_after(settings, "shrinks") else 0
+  grows = number_after(settings, "grows") else 0
+  country.name.bytes == name_in(texts[0])
+    and country.mirrors == settings.has("mirrors".bytes)
+    and identical(country.zoom, (1 - shrinks / 100) * (1 + grows / 100))
+    and identical(country.turn, number_after(settings, "turns") else 0)
+    and identical(country.rattle, (number_after(settings, "rattles") else 0) / 100)
+}
+
+spec fn describes_departure(texts: [List<u8>], departure: Departure) -> Bool {
+  opaque
+
+  identical(departure.x, number_after(texts, "x") else 600)
+    and identical(departure.y, number_after(texts, "y") else 450)
+    and identical(departure.facing, number_after(texts, "facing") else 90)
+    and identical(departure.scale, number_after(texts, "scale") else 100)
+}
+
+spec fn begins_with(line: Str, keyword: Str) -> Bool {
+  spellings(line).size > 0 and spellings(line)[0] == keyword.bytes
+}
+
+spec fn after_keyword(line: Str) -> List<List<u8>> {
+  if spellings(line).is_empty() { [] } else { spellings(line)[1..] }
+}
+
+pub spec fn is_carriage_line(line: Str) -> Bool {
+  any stock: Stock { begins_with(line, stock.name) }
+}
+
+pub spec fn carriage_lines(lines: [Str]) -> List<Str> {
+  lines.filter(line => is_carriage_line(line))
+}
+
+spec fn lines_of(lines: [Str], keyword: Str) -> List<Str> {
+  lines.filter(line => begins_with(line, keyword))
+}
+
+spec fn is_carriage_on(line: Str, carriage: Carriage) -> Bool {
+  begins_with(line, carriage.act.stock.name) and describes_carriage(after_keyword(line), carriage)
+}
+
+spec fn is_country_on(line: Str, country: Country) -> Bool {
+  describes_country(after_keyword(line), country)
+}
+
+spec fn is_departure_on(line: Str, departure: Departure) -> Bool {
+  describes_departure(after_keyword(line), departure)
+}
+
+spec fn lists_train(lines: [Str], train: [Carriage]) -> Bool {
+  train.size == lines.size and every at, carriage in train { is_carriage_on(lines[at], carriage) }
+}
+
+// The train and the route are the carriages' lines and the `via` lines, all of them and in order.
+pub spec fn describes(lines: [Str], journey: Journey) -> Bool {
+  vias = lines_of(lines, "via")
+  lists_train(carriage_lines(lines), journey.train)
+    and journey.route.size == vias.size
+    and (every at, country in journey.route { is_country_on(vias[at], country) })
+    and match lines_of(lines, "from") {
+      [] => identical(journey.departure, Departure {})
+      [line] => is_departure_on(line, journey.departure)
+      else => false
+    }
+}
+
+spec fn Draft.is_read_from(self, lines: [Str]) -> Bool {
+  opaque
+
+  vias = lines_of(lines, "via")
+  froms = lines_of(lines, "from")
+  lists_train(carriage_lines(lines), @train)
+    and @stops.size == vias.size
+    and (every at, stop in @stops { is_country_on(vias[at], stop.country) })
+    and match @departure {
+      some(departure) => froms.size == 1 and is_departure_on(froms[0], departure)
+      none => froms.is_empty()
+    }
+}
+
+// The draft is `before` with one more line in it, which is `keyword` and then `texts`.
+spec fn Draft.adds_to(self, before: Draft, keyword: [u8], texts: [List<u8>]) -> Bool {
+  opaque
+
+  has_train = if any stock: Stock { stock.name.bytes == keyword } {
+    @train.last() is some(last)
+      and identical(@train, before.train + [last])
+      and last.act.stock.name.bytes == keyword
+      and describes_carriage(texts, last)
+  } else {
+    identical(@train, before.train)
+  }
+
+  has_route = if keyword == "via".bytes {
+    @stops.last() is some(last)
+      and identical(@stops, before.stops + [last])
+      and describes_country(texts, last.country)
+  } else {
+    identical(@stops, before.stops)
+  }
+
+  has_departure = if keyword == "from".bytes {
+    before.departure is none
+      and @departure is some(departure)
+      and describes_departure(texts, departure)
+  } else {
+    identical(@departure, before.departure)
+  }
+
+  has_train and has_route and has_departure
+}
+
+proof fn one_more_line(before: Draft, after: Draft, lines: [Str], index: Size) {
+  require index < lines.size, before.is_read_from(lines[..index])
+
+  spec texts = spellings(lines[index])
+
+  require if texts.is_empty() {
+    identical(after, before)
+  } else {
+    after.adds_to(before, texts[0], texts[1..])
+  }
+
+  claim after.is_read_from(lines[..index + 1])
+
+  prove lines[..index + 1] == lines[..index] + [lines[index]]
+}
+
+// `after` is `before` with the carriage lines `removed` swapped for `added`, just below `ahead`.
+// Either may be empty, so this covers changing, adding and removing carriages.
+pub spec fn swaps_carriages(
+  before: Str,
+  after: Str,
+  ahead: [Str],
+  removed: [Str],
+  added: [Str],
+  behind: [Str],
+) -> Bool {
+  before.lines() == ahead + removed + behind
+    and after.lines() == ahead + added + behind
+    and (every line in removed { is_carriage_line(line) })
+    and every line in added { is_carriage_line(line) }
+}
+
+// Such an edit changes nothing that the carriages above it depend on.
+pub proof fn edits_stay_behind(
+  before: Str,
+  after: Str,
+  ahead: [Str],
+  removed: [Str],
+  added: [Str],
+  behind: [Str],
+) {
+  require swaps_carriages(before, after, ahead, removed, added, behind)
+  claim if parse(before) returns a {
+    if parse(after) returns b { travel.begin_alike(a, b, carriage_lines(ahead).size) }
+  }
+
+  prove lines_of(removed, "via").is_empty() and lines_of(added, "via").is_empty()
+  prove lines_of(removed, "from").is_empty() and lines_of(added, "from").is_empty()
+  prove lines_of(before.lines(), "via") == lines_of(after.lines(), "via")
+  prove lines_of(before.lines(), "from") == lines_of(after.lines(), "from")
+  prove carriage_lines(ahead).is_prefix_of(carriage_lines(before.lines()))
+  prove carriage_lines(ahead).is_prefix_of(carriage_lines(after.lines()))
+}
