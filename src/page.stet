@@ -10,7 +10,8 @@ const margin = 48
 const picture_top = 156
 
 // Each dot is a line of no length with round ends, which takes a third of the room of a <circle>.
-// There's a path for each size of dot in each country.
+// There's a path for each size of dot in each country. The largest dots overlap, so the last
+// country is painted first, or its ink would cover the rims of earlier dots.
 fn dots(plate: Plate, legs: Size) -> List<Html> {
   var paths = Map<(Size, Int), Text>()
   plate.each_dot((x, y, dot) => {
@@ -18,7 +19,7 @@ fn dots(plate: Plate, legs: Size) -> List<Html> {
     paths.get_or_insert((dot.leg, radius), "").add("M{x} {y}h0")
   })
 
-  paths.keys().sorted().map(((leg, radius)) => {
+  paths.keys().sorted().reversed().map(((leg, radius)) => {
     ink = newsprint.ink(halftone.dawn(leg, legs))
     width = (F64(radius) / 5).to_fixed(1)
     path: Html = "<path stroke='{ink}' stroke-width='{width}' d='{paths[(leg, radius)]}'/>\n"

@@ -1,5 +1,6 @@
 // These tests read the dots back out of the finished SVG.
 import ./parser
+import ./programs { Cars, Lands }
 import ./travel
 
 data Printed { place: Text, ink: Text, width: F64 }
@@ -45,4 +46,54 @@ test "the engine's stroke is printed with smaller dots in each country" {
 test "a long route is cut short in the headline, but not in the timetable" {
   page = picture("engine\n{"mail\n".repeat(6)}via A\nvia B\nvia C\nvia D\nvia E\nvia F\nvia G")
   expect page.contains("via A, B, C, D, E and 2 more countries<") and page.contains(">G</text>")
+}
+
+// The largest dots overlap their neighbors, and an SVG shows whichever it was given last.
+test "a later country's dots lie beneath an earlier one's" {
+  inks = printed_dots("engine size 40\nmail ink 0\nmail ink 0\nvia A").map(dot => dot.ink)
+  expect inks.chunks_by(ink => ink).map(run => run[0])
+    == [100, 50, 0].map(dawn => newsprint.ink(dawn))
+}
+
+// Everything that decides where on the page a dot lands.
+fn placing(source: Str) -> List<Text> {
+  page = picture(source)
+  above = page.cut_text("<path stroke=").0
+  width = above.cut_text("viewBox='0 0 ").1?.cut(' ').0 else panic("the page has a width")
+  ["{width}"] + above.lines().filter(line => line.contains("transform")).map(line => "{line}")
+}
+
+test "whatever follows some carriages, their first dots keep their place, ink and width" (
+  ahead: Cars,
+  behind: Cars,
+  lands: Lands,
+) {
+  train = "from x 300 facing 80\nengine\n{programs.train(ahead)}"
+  alone = train + programs.route(lands[..1])
+  longer =
+    train + programs.train(behind) + programs.route(lands.first_items(ahead.size + behind.size + 1))
+  earlier = printed_dots(alone).filter(dot => dot.ink == black)
+  expect not earlier.is_empty()
+
+  dots = printed_dots(longer)
+  by_place = Map.of(dots, dot => (dot.place, dot))
+  expect by_place.size == dots.size
+  for dot in earlier { expect by_place.get(dot.place) == dot }
+  expect dots.map(dot => Int(dot.ink == black)).is_sorted()  // No other ink is on top of them.
+  expect placing(longer) == placing(alone)
+}
+
+test "the SVG has the plate's dots and no others" (cars: Cars, lands: Lands) {
+  legs = cars.size + 1
+  source = "engine\n{programs.train(cars)}{programs.route(lands.first_items(legs))}"
+  var wanted = List<Printed>()
+  halftone.print(travel.moves(parser.parse(source))).each_dot((x, y, dot) => {
+    wanted.push(Printed {
+      place: "{x} {y}h0",
+      ink: newsprint.ink(100 * dot.leg / max(legs - 1, 1)),
+      width: F64(2 * halftone.dot_radius(dot.tone, dot.leg, legs)) / 10,
+    })
+  })
+
+  expect printed_dots(source).sorted_by(dot => dot.place) == wanted.sorted_by(dot => dot.place)
 }
