@@ -11,13 +11,15 @@ pub const sheet_height = 900
 
 // Rows are this far apart. The dots in a row are twice as far, and odd rows are set over by half.
 const pitch = 3
-const row_count = sheet_height / pitch
-const column_count = sheet_width / (2 * pitch)
+pub const row_count = sheet_height / pitch
+pub const column_count = sheet_width / (2 * pitch)
 
 pub type Row = Int where 0 <= it < row_count
 pub type Column = Int where 0 <= it < column_count
 
-fn center(row: Row, column: Column) -> (Int, Int) { ((2 * column + row % 2) * pitch, row * pitch) }
+pub fn center(row: Row, column: Column) -> (Int, Int) {
+  ((2 * column + row % 2) * pitch, row * pitch)
+}
 
 // A tone that's strong enough to print, as a percentage.
 const faintest_tone = 4
@@ -73,6 +75,13 @@ fn Plate.new() -> Plate {
 
 pub fn Plate.dot(self, row: Row, column: Column) -> Dot? { @rows[row][column] }
 
+// Every dot comes from one of the first `legs` countries.
+pub spec fn Plate.is_within(self, legs: Int) -> Bool {
+  every row: Row, column: Column {
+    if @dot(row, column) is some(dot) { dot.leg < legs }
+  }
+}
+
 // Visits the printed dots, each with its x and y on the sheet.
 pub fn Plate.each_dot(self, visit: fn(Int, Int, Dot)) {
   for row in 0..row_count {
@@ -94,6 +103,10 @@ spec fn impression(move: Move, row: Row, column: Column) -> Dot? {
 }
 
 spec fn first_impression(moves: [Move], row: Row, column: Column) -> Dot? {
+  claim if result is some(dot) {
+    any move in moves { dot.leg == move.leg and dot.position == move.position }
+  }
+
   last = moves.last() else return none
   first_impression(moves[..moves.size - 1], row, column) else impression(last, row, column)
 }

@@ -3,6 +3,7 @@ import markup
 import unicode
 import ./halftone { Plate, sheet_height, sheet_width }
 import ./journey { Journey }
+import ./layers { Layer }
 import ./newsprint { black, fitting_size, paper }
 import ./timetable
 
@@ -10,21 +11,12 @@ const margin = 48
 const picture_top = 156
 
 // Each dot is a line of no length with round ends, which takes a third of the room of a <circle>.
-// There's a path for each size of dot in each country. The largest dots overlap, so the last
-// country is painted first, or its ink would cover the rims of earlier dots.
-fn dots(plate: Plate, legs: Size) -> List<Html> {
-  var paths = Map<(Size, Int), Text>()
-  plate.each_dot((x, y, dot) => {
-    radius = halftone.dot_radius(dot.tone, dot.leg, legs)
-    paths.get_or_insert((dot.leg, radius), "").add("M{x} {y}h0")
-  })
+fn path(layer: Layer) -> Html {
+  width = (F64(layer.radius) / 5).to_fixed(1)
+  var steps = ""
+  for (x, y) in layer.places { steps.add("M{x} {y}h0") }
 
-  paths.keys().sorted().reversed().map(((leg, radius)) => {
-    ink = newsprint.ink(halftone.dawn(leg, legs))
-    width = (F64(radius) / 5).to_fixed(1)
-    path: Html = "<path stroke='{ink}' stroke-width='{width}' d='{paths[(leg, radius)]}'/>\n"
-    path
-  })
+  "<path stroke='{layer.ink}' stroke-width='{width}' d='{steps}'/>\n"
 }
 
 fn itinerary(journey: Journey) -> Text {
@@ -47,8 +39,10 @@ fn headline(journey: Journey) -> Html {
 }
 
 pub fn svg(journey: Journey, plate: Plate) -> Text {
+  proved require plate.is_within(journey.train.size)
   claim terminates
 
+  dots = layers.of(plate, journey.train.size).map(path)
   width = sheet_width + 2 * margin
   timetable_top = picture_top + sheet_height
   height = timetable_top + timetable.height(journey) + margin
@@ -59,7 +53,7 @@ pub fn svg(journey: Journey, plate: Plate) -> Text {
     <g transform='translate({margin} 0)'>
     {headline(journey)}
     <g transform='translate(0 {picture_top})' fill='none' stroke-linecap='round'>
-    {dots(plate, journey.train.size)}<rect width='{sheet_width}' height='{sheet_height}' stroke='{black}'/>
+    {dots}<rect width='{sheet_width}' height='{sheet_height}' stroke='{black}'/>
     </g>
     <g transform='translate(0 {timetable_top})'>
     {timetable.svg(journey)}

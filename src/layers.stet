@@ -1,0 +1,134 @@
+// Sorts a plate's dots into the layers that the page paints: one for each size in each country.
+import ./halftone {
+  Column, Plate, Radius, Row, Tone, center, column_count, dawn, dot_radius, row_count,
+}
+import ./journey { Journey }
+import ./newsprint
+import ./parser
+import ./travel
+
+pub data Layer { leg: Size, ink: Text, radius: Radius, places: List<(Int, Int)> }
+
+// The country and the radius of the dot that's here, if there's one.
+spec fn kind_at(plate: Plate, legs: Size, row: Row, column: Column) -> (Size, Radius)? {
+  dot = try plate.dot(row, column)
+  if dot.leg >= legs { return none }
+  (dot.leg, dot_radius(dot.tone, dot.leg, legs))
+}
+
+fn places_by_kind(plate: Plate, legs: Size) -> Map<(Size, Radius), List<(Int, Int)>> {
+  proved require plate.is_within(legs)
+  claim every kind, _ in result { kind.0 < legs }
+  claim every row: Row, column: Column, kind: (Size, Radius) {
+    (result.get(kind) is some(places) and places.has(center(row, column)))
+      == (kind_at(plate, legs, row, column) == kind)
+  }
+
+  var found = Map<(Size, Radius), List<(Int, Int)>>()
+  for row in 0..row_count {
+    invariant every r: Row, c: Column, kind: (Size, Radius) {
+      (found.get(kind) is some(places) and places.has(center(r, c)))
+        == (r < row and kind_at(plate, legs, r, c) == kind)
+    }
+
+    for column in 0..column_count {
+      invariant every r: Row, c: Column, kind: (Size, Radius) {
+        (found.get(kind) is some(places) and places.has(center(r, c)))
+          == ((r < row or (r == row and c < column)) and kind_at(plate, legs, r, c) == kind)
+      }
+
+      dot = plate.dot(row, column) else continue
+      kind = (dot.leg, dot_radius(dot.tone, dot.leg, legs))
+      found.get_or_insert(kind, []).push(center(row, column))
+    }
+  }
+
+  found
+}
+
+// The layers from the bottom up.
+pub fn of(plate: Plate, legs: Size) -> List<Layer> {
+  proved require plate.is_within(legs)
+
+  // The largest dots overlap, so a later country's ink has to lie beneath an earlier one's.
+  claim every at in 1..result.size { result[at].leg <= result[at - 1].leg }
+  claim every layer in result {
+    layer.leg < legs and layer.ink == newsprint.ink(dawn(layer.leg, legs))
+  }
+
+  // Each dot is painted, and only ever in its own country's ink and at its own size.
+  claim every row: Row, column: Column {
+    if plate.dot(row, column) is not none {
+      any layer in result { layer.places.has(center(row, column)) }
+    }
+  }
+
+  claim every row: Row, column: Column {
+    every layer in result {
+      if layer.places.has(center(row, column)) {
+        kind_at(plate, legs, row, column) == (layer.leg, layer.radius)
+      }
+    }
+  }
+
+  places = places_by_kind(plate, legs)
+  places.keys().sorted().reversed().map(((leg, radius)) => Layer {
+    leg,
+    ink: newsprint.ink(dawn(leg, legs)),
+    radius,
+    places: places[(leg, radius)],
+  })
+}
+
+// The place is painted, and only in the ink of dusk and at the size that the tone has then.
+spec fn paints_at_dusk(layers: [Layer], place: (Int, Int), tone: Tone) -> Bool {
+  (any layer in layers { layer.places.has(place) }) and every layer in layers {
+    if layer.places.has(place) { layer.leg == 0 and layer.radius == dot_radius(tone, 0, 1) }
+  }
+}
+
+proof fn first_dots_are_painted(a: Journey, b: Journey, count: Size, row: Row, column: Column) {
+  require travel.begin_alike(a, b, count)
+  require travel.moves(a) returns _, travel.moves(b) returns _
+  claim if halftone.print(travel.moves(a)[..count]).dot(row, column) is some(dot) {
+    if of(halftone.print(travel.moves(b)), b.train.size) returns layers {
+      paints_at_dusk(layers, center(row, column), dot.tone)
+    }
+  }
+
+  halftone.earlier_dots_are_kept(a, b, count, row, column)
+}
+
+// Edit any carriages in a program's text. Each dot that was printed before the first of them moved
+// is in both finished pictures, with the same place, ink and size.
+pub proof fn edits_keep_the_earlier_picture(
+  before: Str,
+  after: Str,
+  ahead: [Str],
+  removed: [Str],
+  added: [Str],
+  behind: [Str],
+  row: Row,
+  column: Column,
+) {
+  require parser.swaps_carriages(before, after, ahead, removed, added, behind)
+  require parser.parse(before) returns _, parser.parse(after) returns _
+
+  spec a = parser.parse(before)
+  spec b = parser.parse(after)
+
+  require travel.moves(a) returns _, travel.moves(b) returns _
+  require of(halftone.print(travel.moves(a)), a.train.size) returns _
+  require of(halftone.print(travel.moves(b)), b.train.size) returns _
+
+  spec count = parser.carriage_lines(ahead).size
+  claim if halftone.print(travel.moves(a)[..count]).dot(row, column) is some(dot) {
+    place = center(row, column)
+    paints_at_dusk(of(halftone.print(travel.moves(a)), a.train.size), place, dot.tone)
+      and paints_at_dusk(of(halftone.print(travel.moves(b)), b.train.size), place, dot.tone)
+  }
+
+  parser.edits_stay_behind(before, after, ahead, removed, added, behind)
+  first_dots_are_painted(a, a, count, row, column)
+  first_dots_are_painted(a, b, count, row, column)
+}
