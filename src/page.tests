@@ -1,4 +1,5 @@
 // These tests read the dots back out of the finished SVG.
+import time
 import ./parser
 import ./programs { Cars, Lands }
 import ./travel
@@ -96,4 +97,79 @@ test "the SVG has the plate's dots and no others" (cars: Cars, lands: Lands) {
   })
 
   expect printed_dots(source).sorted_by(dot => dot.place) == wanted.sorted_by(dot => dot.place)
+}
+
+// A row of the timetable: where it is, its cells, and the inks of its little carriage.
+data Listed { x: Int, y: Int, cells: List<Text>, inks: List<Text> }
+
+// Each stretch of `text` that's between an `open` and the next `close`.
+fn between(text: Str, open: Str, close: Str) -> List<Text> {
+  text.split_text(open).list()[1..].map(part => "{part.cut_text(close).0}")
+}
+
+fn number(text: Str) -> Int { text.to_int() else panic("it's a number") }
+
+fn listed_rows(page: Str) -> List<Listed> {
+  groups = page.split_text("<g transform='translate(").filter(group => group.contains("dasharray"))
+  groups.map(group => {
+    [x, y] = group.cut(')').0.words().list() else panic("a row has a place")
+    Listed {
+      x: number(x),
+      y: number(y),
+      cells: between(group, "<text", "</text>").map(cell => "{cell.cut('>').1 else ""}"),
+      inks: between(group, "stroke='", "'") + between(group, "fill='", "'"),
+    }
+  })
+}
+
+test "each printed row has its carriage's time, number, name and country" (
+  cars: Cars,
+  lands: Lands,
+  copies: u8,
+) {
+  train = List.filled_by(cars.size * (1 + Int(copies) % 8), at => cars[at % cars.size])
+  legs = train.size + 1
+  route = lands.first_items(legs)
+  lines = List.filled_by(train.size, at => train[at].line("<{at}> & é"))
+  page = picture("from scale 0\nengine\n{lines.join("")}{programs.route(route)}")
+  rows = listed_rows(page)
+  expect rows.size == legs
+  for at, row in rows {
+    left = legs - 1 - at
+    label = if left == 0 {
+      "Engine"
+    } else {
+      car = train[left - 1]
+      title = car.kind().title.replace("'", "&#39;")
+      title + (if car.is_named { " “&lt;{left - 1}&gt; &amp; é”" } else { "" })
+    }
+
+    evening = time.parse("2027-01-01T21:00:00Z") else panic("it's a time")
+    left_at = time.format(evening + 9h * (at + 1) / legs)[11..16]
+    expect row.cells == [left_at, "{left + 1}", label, "Land {at % route.size}"]
+  }
+
+  // The rows read down one column and then the other. None covers another, or falls off the page.
+  height = number(between(page, "viewBox='0 0 1296 ", "'")[0])
+  top = number(between(page, "<g transform='translate(0 ", ")")[1])
+  for at, row in rows {
+    expect row.x is 0 | 624 and row.y > 76 and top + row.y + 16 < height
+    if at > 0 {
+      expect (row.x, row.y) >= (rows[at - 1].x, rows[at - 1].y + 16)
+    }
+  }
+}
+
+test "a row's ink is that of the dots in its country, and of no other's" {
+  legs = each(1..=24)
+  source = "from x 25\nengine long 48\n{"mail ink 0\n".repeat(legs - 1)}via A"
+  dots = Map.of(printed_dots(source), dot => (dot.place, dot.ink))
+  rows = listed_rows(picture(source))
+  expect rows.size == legs and Set.of(rows.map(row => row.inks[0])).size == legs
+
+  // The engine's strokes lie end to end, so this is the middle of each country's.
+  for leg, row in rows {
+    ink = dots["{48 * (leg + 1)} 450h0"]
+    expect row.inks == [ink, ink]
+  }
 }

@@ -1,7 +1,8 @@
 // Where each carriage spent the night, and the table that shows it.
 import markup
-import ./halftone { sheet_width }
-import ./journey { Journey }
+import ./halftone { Plate, sheet_width }
+import ./journey { Carriage, Journey }
+import ./layers
 import ./newsprint { black, fitting_size }
 import ./travel
 
@@ -9,20 +10,53 @@ import ./travel
 const departure_minute = 21 * 60
 const night_minutes = 9 * 60
 
-fn clock(minutes_out: Int) -> Text {
+// The time since the train left.
+type Minutes = Int where 0 <= it <= night_minutes
+
+fn clock(minutes_out: Minutes) -> Text {
   minute = (departure_minute + minutes_out) % (24 * 60)
   "{(minute / 60).zero_pad(2)}:{(minute % 60).zero_pad(2)}"
 }
 
-// The carriage at `position` is left behind at the end of `leg`.
-pub data Entry { leg: Size, position: Size, country: Text }
+fn label(carriage: Carriage) -> Text {
+  title = carriage.act.stock.title
+  if carriage.name is some(name) { "{title} “{name}”" } else { "{title}" }
+}
+
+// All that a row says. The carriage at `position` is left behind at the end of `leg`.
+pub data Entry {
+  leg: Size,
+  position: Size,
+  minutes_out: Minutes,
+  label: Text,
+  ink: Text,
+  country: Text,
+}
 
 // One entry for each carriage, in the order that they're uncoupled. The engine's is last.
 pub fn entries(journey: Journey) -> List<Entry> {
   claim result.size == journey.train.size
   claim every at, entry in result {
-    entry.position == journey.train.size - 1 - at
+    entry.leg == at
+      and entry.position == journey.train.size - 1 - at
       and entry.country == journey.route[entry.leg % journey.route.size].name
+  }
+
+  claim every entry in result {
+    carriage = journey.train[entry.position]
+    entry.label == match carriage.name {
+      some(name) => "{carriage.act.stock.title} “{name}”"
+      none => "{carriage.act.stock.title}"
+    }
+  }
+
+  // Each country has an equal share of the nine hours, so the times run forward and end at dawn.
+  claim every at, entry in result { entry.minutes_out == 540 * (at + 1) / result.size }
+  claim every at in 1..result.size { result[at - 1].minutes_out <= result[at].minutes_out }
+  claim result.last() is some(last) and last.minutes_out == 540
+
+  claim every entry in result {
+    entry.ink == newsprint.ink(halftone.dawn(entry.leg, journey.train.size))
   }
 
   // A carriage did move in the country that it's listed in, and never moved after that.
@@ -37,8 +71,26 @@ pub fn entries(journey: Journey) -> List<Entry> {
 
   legs = journey.train.size
   List.filled_by(legs, leg => {
-    Entry { leg, position: legs - 1 - leg, country: journey.country(leg).name }
+    position = legs - 1 - leg
+    Entry {
+      leg,
+      position,
+      minutes_out: night_minutes * (leg + 1) / legs,
+      label: label(journey.train[position]),
+      ink: newsprint.ink(halftone.dawn(leg, legs)),
+      country: journey.country(leg).name,
+    }
   })
+}
+
+// A carriage is shown in the same ink as the dots of the country where it spent the night.
+pub proof fn inks_match_the_picture(journey: Journey, plate: Plate) {
+  require plate.is_within(journey.train.size)
+  claim if entries(journey) returns listed {
+    if layers.of(plate, journey.train.size) returns painted {
+      every layer in painted { listed[layer.leg].ink == layer.ink }
+    }
+  }
 }
 
 const gutter = 48
@@ -54,26 +106,25 @@ const country_x = 426
 
 // A dotted line as long as the carriage's ride, ending in the carriage, in its last country's ink.
 fn ride(entry: Entry, legs: Size) -> Html {
+  require entry.leg < legs
+
   length = (ride_width - 20) * (entry.leg + 1) / legs
-  ink = newsprint.ink(halftone.dawn(entry.leg, legs))
   body = if entry.position == 0 { "v-11h7v5h5v-5h3v5h3v6z" } else { "v-9h18v9z" }
   outline = "M{ride_x + length} -3{body}"
   wheels = "M{ride_x + length + 4} -1h0m10 0h0"
   """
-    <g stroke='{ink}' stroke-linecap='round'><path d='M{ride_x} -1h{length}' stroke-width='2' stroke-dasharray='0 5'/><path d='{outline}' fill='{ink}'/><path d='{wheels}' stroke-width='4'/></g>
+    <g stroke='{entry.ink}' stroke-linecap='round'><path d='M{ride_x} -1h{length}' stroke-width='2' stroke-dasharray='0 5'/><path d='{outline}' fill='{entry.ink}'/><path d='{wheels}' stroke-width='4'/></g>
     """
 }
 
-fn row(journey: Journey, entry: Entry, x: Int, y: Int) -> Html {
-  legs = journey.train.size
-  carriage = journey.train[entry.position]
-  title = carriage.act.stock.title
-  label = if carriage.name is some(name) { "{title} “{name}”" } else { "{title}" }
+fn row(entry: Entry, legs: Size, x: Int, y: Int) -> Html {
+  require entry.leg < legs
+
   """
     <g transform='translate({x} {y})'>
-    <text font-weight='bold'>{clock(night_minutes * (entry.leg + 1) / legs)}</text>
+    <text font-weight='bold'>{clock(entry.minutes_out)}</text>
     <text x='{carriage_x - 10}' text-anchor='end'>{entry.position + 1}</text>
-    <text x='{carriage_x}' font-size='{fitting_size(label, ride_x - carriage_x - 8, 16)}'>{label}</text>
+    <text x='{carriage_x}' font-size='{fitting_size(entry.label, ride_x - carriage_x - 8, 16)}'>{entry.label}</text>
     {ride(entry, legs)}
     <text x='{country_x}' font-size='{fitting_size(entry.country, column_width - country_x, 16)}'>{entry.country}</text>
     </g>
@@ -102,7 +153,8 @@ pub fn svg(journey: Journey) -> Html {
   for at, entry in entries(journey) {
     x = at / per_column * (column_width + gutter)
     if at % per_column == 0 { parts.push(column_heading(x)) }
-    parts.push(row(journey, entry, x, heading_height + row_height * (at % per_column + 1) - 4))
+    y = heading_height + row_height * (at % per_column + 1) - 4
+    parts.push(row(entry, journey.train.size, x, y))
   }
 
   """
