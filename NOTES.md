@@ -30,6 +30,8 @@
 - Numbers may have decimals. Angles run from -360 to 360, `ink`, `shrinks` and `rattles` from 0 to
   100, `x` and `y` a million either way, and the rest from 0 to a million.
 - A train whose customs grow it more than 10^100 times is a mistake, since its numbers would overflow.
-- Lines and discs never get too thin for the dots to show, however far the train shrinks.
+- Lines and discs never get too thin for the dots to show, however far the train shrinks. That takes
+  in rings and stems, but not specks, leaves, stars or peaks. An `ink` below 4 may print nothing at
+  any size.
 - A name can't be blank, or hold control characters or bytes that aren't UTF-8.
 - The picture is never saved over the journey that was named.

@@ -16,12 +16,30 @@ const least_radius = 1.5
 
 fn line(distance: F64, width: F64) -> F64 { coverage(max(width / 2, least_radius) - distance) }
 
-fn bare_stroke(move: Move, point: Point) -> F64 { line(move.track.nearest(point).1, move.size) }
+// The least tone that prints a dot, as a percentage.
+pub const faintest_tone = 4
+
+// No place is more than 3 from a dot of the screen.
+const core_radius = 3.1
+
+// In a pale ink, the soft edges of a thin figure would be too faint to print, and it could slip
+// between the dots. So its core is kept just dark enough, this far from its middle.
+fn core(distance: F64, ink: F64) -> F64 {
+  if distance <= core_radius { min(F64(faintest_tone) / ink, 1) } else { 0 }
+}
+
+fn stroke(distance: F64, width: F64, ink: F64) -> F64 {
+  max(line(distance, width), core(distance, ink))
+}
+
+fn bare_stroke(move: Move, point: Point) -> F64 {
+  stroke(move.track.nearest(point).1, move.size, move.ink)
+}
 
 // A brush stroke that swells in the middle.
 fn long_curve(move: Move, point: Point) -> F64 {
   (along, distance) = move.track.nearest(point)
-  line(distance, move.size * (0.2 + 0.8 * (pi * along).sin()))
+  stroke(distance, move.size * (0.2 + 0.8 * (pi * along).sin()), move.ink)
 }
 
 // A disc shaded like a globe, lit from the top left of the sheet.
@@ -31,7 +49,7 @@ fn disc(move: Move, point: Point) -> F64 {
   from_highlight = offset.times(1 / radius).distance(Point { x: -0.35, y: -0.4 })
   shade = min(0.05 + 0.6 * from_highlight.powi(2), 1)
   depth = radius - offset.length()
-  max(shade, line(depth.abs(), 0) * 0.8) * coverage(depth)
+  max(max(shade, line(depth.abs(), 0) * 0.8) * coverage(depth), core(offset.length(), move.ink))
 }
 
 // Single dots, which grow rarer away from the pen.
@@ -58,7 +76,7 @@ fn leaves(move: Move, point: Point) -> F64 {
   right = point.seen_from(start, heading + spread)
   left = point.seen_from(start, heading - spread)
   max(
-    line(move.track.nearest(point).1, 0),
+    stroke(move.track.nearest(point).1, 0, move.ink),
     max(
       leaf(Point { x: right.x, y: right.y * move.handedness() }, move.size),
       leaf(Point { x: left.x, y: -left.y * move.handedness() }, move.size),
@@ -104,7 +122,7 @@ fn peak(move: Move, point: Point) -> F64 {
 fn ring(move: Move, point: Point) -> F64 {
   seen = point.seen_from(move.track.end(), move.track.heading + move.track.bend)
   width = 0.07 * (move.size + seen.x.clamp(-move.size, move.size))
-  line((seen.length() - move.size + width / 2).abs(), width)
+  stroke((seen.length() - move.size + width / 2).abs(), width, move.ink)
 }
 
 // The tail lamp: a star with four long rays and four short ones.

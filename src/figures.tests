@@ -63,9 +63,11 @@ test "a figure's tones are in range, and it stays within its bounds" (
   size: u8,
   heading: u8,
   is_mirrored: Bool,
+  paleness: u8,
 ) {
   var move = Move { ..move_of(stock, F64(length), F64(bend) * 2.8, F64(size) / 2), is_mirrored }
   move.track.heading = F64(heading) / 40
+  move.ink = F64(100 - Int(paleness) % 101)
   box = bounds(move)
   for row in -40..=40 {
     for column in -40..=40 {

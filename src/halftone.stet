@@ -1,7 +1,7 @@
 // Prints moves through a newspaper's screen: a fixed lattice of dots at 45 degrees, whose sizes
 // stand for tones. The first move to reach a dot keeps it, so later figures slip behind earlier
 // ones.
-import ./figures
+import ./figures { faintest_tone }
 import ./geometry { Point }
 import ./journey { Journey }
 import ./travel { Move }
@@ -22,7 +22,6 @@ pub fn center(row: Row, column: Column) -> (Int, Int) {
 }
 
 // A tone that's strong enough to print, as a percentage.
-const faintest_tone = 4
 pub type Tone = Int where faintest_tone <= it <= 100
 
 // In tenths of a unit. The largest dots overlap, but leave pinholes of paper between them.

@@ -57,3 +57,60 @@ test "dots thin toward dawn" {
   expect List.filled_by(5, leg => dot_radius(100, leg, 5)) == [26, 23, 20, 17, 14]
   expect dot_radius(100, 0, 1) == 26 and dot_radius(faintest_tone, 4, 5) == 2
 }
+
+const lines_and_discs: List<Stock> = [:engine, :sleeper, :shunter, :observation, :tank, :dining]
+
+// The places along a figure where a reader would look for it.
+fn course(move: Move) -> List<Point> {
+  List.filled_by(21, step => match move.stock {
+    :dining => move.track.end()
+    :tank => move.track.end().plus(geometry.direction(F64(step)).times(move.size))
+    else => move.track.point(F64(step) / 20)
+  })
+}
+
+// The screen's dots are 3√2 apart, so a figure that shows has a dot near each of those places.
+fn shows_throughout(move: Move) -> Bool {
+  var dots = List<Point>()
+  print([move]).each_dot((x, y, _) => dots.push(Point { x: F64(x), y: F64(y) }))
+  reach = match move.stock {
+    :dining => move.size + 3.5
+    :tank => 0.07 * move.size + 3.5
+    else => 3.5
+  }
+
+  course(move).all(place => dots.any(dot => dot.distance(place) <= reach))
+}
+
+fn lone_move(stock: Stock, track: geometry.Arc, size: F64, ink: Tone) -> Move {
+  Move { leg: 0, position: 0, stock, track, size, ink: F64(ink), is_mirrored: false }
+}
+
+test "a line or a disc shows, however far it has shrunk and wherever it lies" (
+  kind: u8,
+  place: (u16, u16),
+  heading: u8,
+  bend: i8,
+  long: u8,
+  size: u8,
+  halvings: u8,
+  ink: Tone,
+) {
+  scale = 0.5.powi(if halvings < 240 { Int(halvings) % 12 } else { 70 * (Int(halvings) - 239) })
+  track = geometry.Arc {
+    start: Point { x: 400 + F64(place.0) / 163, y: 400 + F64(place.1) / 655 },
+    heading: F64(heading) / 40,
+    length: F64(long) * scale,
+    bend: F64(bend) / 20.4,
+  }
+
+  stock = lines_and_discs[Int(kind) % lines_and_discs.size]
+  expect shows_throughout(lone_move(stock, track, F64(size) / 2 * scale, ink))
+}
+
+test "a line or a disc shows even midway between four dots, and in the sheet's corners" {
+  (x, y) = each((603.0, 450.0), (601.5, 451.5), (3.0, 6.0), (1197.0, 894.0))
+  track = geometry.Arc { start: Point { x, y }, heading: 0, length: 0, bend: 0 }
+  stock = lines_and_discs[each(0..lines_and_discs.size)]
+  expect shows_throughout(lone_move(stock, track, each(0.0, 2.0), each(faintest_tone, 20, 100)))
+}
