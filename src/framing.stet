@@ -23,7 +23,7 @@ fn extent(moves: [Move]) -> Bounds {
 // Rounds down to three significant digits, so that the author has a short number to type.
 fn shortened(number: F64) -> F64 {
   if number <= 0 { return 0 }
-  exponent = number.log10().floor().to_int() else panic("a scale is finite")
+  exponent = number.log10().floor().to_int(-324, 308) else panic("a scale is finite")
   digits = (number / F64.from_decimal(1, exponent) * 100).to_int() else panic("it's below 1,000")
   F64.from_decimal(digits, exponent - 2)
 }

@@ -40,3 +40,41 @@ test "the advice makes the picture fit" (
 
   expect fits_as_advised("from x {x} facing {facing}", rest)
 }
+
+table Amount | text: Str {
+  nothing    | "0"
+  least      | "5e-324"
+  tiny       | "1e-150"
+  one        | "1"
+  most       | "1000000"
+}
+
+table Angle | text: Str {
+  straight  | "0"
+  slight    | "0.00006"
+  right     | "90"
+  full      | "-360"
+}
+
+type Extremes = List<(Stock, Amount, Angle, Amount)> where it.size <= 23
+
+// The program's only two panics are in `shortened`, and the prover can't rule them out.
+test "numbers at the ends of their ranges still get advice that fits" (
+  carriages: Extremes,
+  scale: Amount,
+  growth: Amount,
+  is_far_off: Bool,
+) {
+  lines = carriages
+    .filter(carriage => carriage.0 != :engine)
+    .map(
+      ((
+        stock,
+        long,
+        bend,
+        size,
+      )) => "{stock.name} long {long.text} bend {bend.text} size {size.text}\n"
+    )
+  from = "from x {if is_far_off { -1_000_000 } else { 600 }} scale {scale.text}"
+  expect fits_as_advised(from, "engine\n{lines.join("")}via A grows {growth.text} rattles 100")
+}

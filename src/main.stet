@@ -1,4 +1,6 @@
 // carriage [JOURNEY] [-o FILE]
+must only panic explicitly
+
 import cli
 import io
 import ./conductor
@@ -20,6 +22,11 @@ const mistake_code: u8 = 1
 const trouble_code: u8 = 2
 
 fn run(options: Options) -> u8 {
+  // A program with a mistake gets its note, and nothing is printed or saved.
+  claim before io.save_or_print(_, _) { parser.parse returned _ }
+  claim after parser.parse(_) failed _ { conductor.note called and io.print_error called }
+  claim if parser.parse failed { succeeds and result == mistake_code }
+
   input = options.journey?.path()
   out = options.out?.path()
   if input is some(from) and out is some(to) and io.is_same_file(from, to) {
