@@ -157,22 +157,6 @@ spec fn Draft.adds_to(self, before: Draft, keyword: [u8], texts: [List<u8>]) -> 
   has_train and has_route and has_departure
 }
 
-proof fn one_more_line(before: Draft, after: Draft, lines: [Str], index: Size) {
-  require index < lines.size, before.is_read_from(lines[..index])
-
-  spec texts = spellings(lines[index])
-
-  require if texts.is_empty() {
-    identical(after, before)
-  } else {
-    after.adds_to(before, texts[0], texts[1..])
-  }
-
-  claim after.is_read_from(lines[..index + 1])
-
-  prove lines[..index + 1] == lines[..index] + [lines[index]]
-}
-
 // `after` is `before` with the carriage lines `removed` swapped for `added`, just below `ahead`.
 // Either may be empty, so this covers changing, adding and removing carriages.
 pub spec fn swaps_carriages(

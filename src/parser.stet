@@ -167,6 +167,15 @@ fn read_carriage(stock: Stock, head: Word, words: [Word]) -> Carriage {
   name: Text? = if is_named { read_name(words[0]) } else { none }
   allowed = if stock == :engine { engine_settings[..] } else { carriage_settings[..] }
   given = read_settings(head, if is_named { words[1..] } else { words }, allowed)
+
+  // Each value is the number that follows its setting's name.
+  spec settings = if is_named { texts_of(words)[1..] } else { texts_of(words) }
+  prove every setting: Setting { is_read(given, settings, setting) }
+  prove identical(value_of(given, :long), number_after(settings, "long"))
+  prove identical(value_of(given, :bend), number_after(settings, "bend"))
+  prove identical(value_of(given, :size), number_after(settings, "size"))
+  prove identical(value_of(given, :ink), number_after(settings, "ink"))
+
   usual = Act.standard(stock)
   act = Act {
     stock,
@@ -267,14 +276,10 @@ pub fn parse(source: Str) -> Journey {
     }
 
     on_line = words.of_line(line, index + 1)
-    spec before = draft
-    if on_line.first() is some(head) {
-      if first_word is none { first_word = head }
-      draft.add_line(head, on_line[1..])
-      prove texts_of(on_line[1..]) == spellings(line)[1..]
-    }
-
-    proof one_more_line(before, draft, source.lines(), index)
+    head = on_line.first() else continue
+    if first_word is none { first_word = head }
+    draft.add_line(head, on_line[1..])
+    prove texts_of(on_line[1..]) == spellings(line)[1..]
   }
 
   last_carriage = draft.last_carriage else fail mistake(first_word else no_word, :no_train)

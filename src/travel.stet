@@ -192,7 +192,6 @@ pub fn moves(journey: Journey) -> List<Move> {
     pen = pen.entering(journey.country(leg))
     for position in 0..journey.train.size - leg {
       invariant identical(pen, pen_before(journey, leg, position))
-      invariant if leg == 0 { made.size == position } else { made.size >= journey.train.size }
       invariant if leg > 0 or position > 0 {
         made.last() is some(last)
           and identical(pen.pose.at, last.track.end())

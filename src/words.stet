@@ -64,10 +64,6 @@ pub fn of_line(line: Str, number: Int) -> List<Word> {
   var words = List<Word>(), at: Size = 0
   while at < line.size and line[at] != '#' {
     invariant texts_of(words) + spellings(line.bytes[at..]) == spellings(line)
-    invariant every done in 0..at {
-      line[done] is ' ' | '\t'
-        or any word in words { word.start <= done < word.start + word.text.size }
-    }
 
     if line[at] is ' ' | '\t' {
       at += 1
