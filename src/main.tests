@@ -51,6 +51,16 @@ test "a byte that isn't UTF-8 is blamed on its word" with scenarios {
   })
 }
 
+test "a train that shrinks to almost nothing and then outgrows every number gets a note"
+    with scenarios {
+  with_tool(() => {
+    route = "via A shrinks 99.9999999999\n".repeat(27) + "via B grows 1000000\n".repeat(170)
+    result = run_command("", input: "from scale 1000000\nengine\n{"mail\n".repeat(196)}{route}")
+    expect result.exit_code == 1 and result.stdout == ""
+    expect result.stderr.contains("the train \"grows\" here until no number can hold it")
+  })
+}
+
 test "trouble with files is told apart from a mistake" with scenarios {
   with_tool(() => {
     expect run_command("x")
