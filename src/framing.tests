@@ -78,3 +78,48 @@ test "numbers at the ends of their ranges still get advice that fits" (
   from = "from x {if is_far_off { -1_000_000 } else { 600 }} scale {scale.text}"
   expect fits_as_advised(from, "engine\n{lines.join("")}via A grows {growth.text} rattles 100")
 }
+
+// A stretch of the route, whose countries all have the same custom.
+table Stretch | custom: Str             | zoom: F64 {
+  vanishing   | "shrinks 99.9999999999" | 1e-12
+  dwindling   | "shrinks 40"            | 0.6
+  swelling    | "grows 60"              | 1.6
+  exploding   | "grows 1000000"         | 10_001
+}
+
+type Length = Int where 1 <= it <= 60
+type Stretches = List<(Stretch, Length)> where it.size <= 4
+
+// The powers of ten by which these stretches grow a train, taken together.
+fn growth_over(stretches: [(Stretch, Length)]) -> F64 {
+  stretches.sum(((stretch, length)) => stretch.zoom.log10() * F64(length))
+}
+
+test "a train that shrinks and grows by turns is refused as overgrown, or gets advice that fits" (
+  stretches: Stretches,
+  scale: Amount,
+) {
+  // 26 of these leave a size that has few digits, and 27 leave none, unless the scale was large.
+  var route = "via A {Stretch.vanishing.custom}\n".repeat(each(0, 26, 27))
+  for (stretch, length) in stretches { route += "via B {stretch.custom}\n".repeat(length) }
+
+  from = "from scale {scale.text}"
+  rest = "engine\n{"mail\n".repeat(route.count("\n"))}{route}via Coast"
+  var most = 0.0
+  for end in 0..=stretches.size {
+    for start in 0..end { most = max(most, growth_over(stretches[start..end])) }
+  }
+
+  if most > 100 {
+    expect parser.parse("{from}\n{rest}") fails parser.Mistake { problem: :overgrown, .. }
+  } else {
+    expect fits_as_advised(from, rest)
+  }
+}
+
+test "a train isn't let off its growth because it shrank first" {
+  route = "via A shrinks 99.9999999999\n".repeat(26) + "via B grows 1000000\n".repeat(81)
+  expect parser.parse(
+    "from scale 1000000\nengine\n{"mail\n".repeat(107)}{route}"
+  ) fails parser.Mistake { problem: :overgrown, .. }
+}
