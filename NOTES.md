@@ -29,7 +29,8 @@
 - A carriage spends the night in the country of its last move.
 - Numbers may have decimals. Angles run from -360 to 360, `ink`, `shrinks` and `rattles` from 0 to
   100, `x` and `y` a million either way, and the rest from 0 to a million.
-- A train whose customs grow it more than 10^100 times is a mistake, since its numbers would overflow.
+- A train whose customs grow it more than 10^100 times, over any stretch of the night, is a mistake,
+  even if it shrank first. Its numbers couldn't be relied on.
 - Lines and discs never get too thin for the dots to show, however far the train shrinks. That takes
   in rings and stems, but not specks, leaves, stars or peaks. An `ink` below 4 may print nothing at
   any size.

@@ -253,11 +253,14 @@ fn check_route(stops: [Stop], legs: Size) {
   }
 
   if stops.get(legs) is some(stop) { fail mistake(stop.name, :never_reached(legs)) }
-  var zoom = 1.0
+
+  // Growth counts from the smallest that the train has been. A size that's almost 0 loses its
+  // digits, so it must never grow back far enough to be seen.
+  var growth = 1.0
   for leg in 0..legs {
     stop = stops[leg % stops.size]
-    zoom *= stop.country.zoom
-    if zoom > greatest_zoom and stop.growth is some(word) { fail mistake(word, :overgrown) }
+    growth = max(growth * stop.country.zoom, 1)
+    if growth > greatest_zoom and stop.growth is some(word) { fail mistake(word, :overgrown) }
   }
 }
 
