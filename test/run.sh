@@ -14,4 +14,10 @@ echo 'engin' | "$PROGRAM" > out 2> err || code=$?
 [ ! -s out ]
 grep -qF 'Might you have meant "engine"?' err
 
+cp owl.train kept.train
+code=0
+"$PROGRAM" -o owl.train < owl.train 2> err || code=$?
+cmp owl.train kept.train
+[ "$code" = 2 ]
+
 "$PROGRAM" --help | grep -q usage
