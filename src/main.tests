@@ -71,6 +71,29 @@ test "trouble with files is told apart from a mistake" with scenarios {
   })
 }
 
+test "however the journey is given, it's never saved over, and any other file may be"
+    with scenarios {
+  with_tool(() => {
+    operand = each("owl.train", "./owl.train", "-", "")
+    journey = each("", "\u{feff}") + owl.replace("\n", each("\n", "\r\n"))
+    write_file("owl.train", journey)
+    refused = run_command("{operand} -o owl.train", input: journey)
+    expect read_file("owl.train") == journey
+    expect refused.exit_code == 2 and refused.stderr.contains("would overwrite the journey")
+
+    write_file("same_size.svg", "x".repeat(journey.size))
+    expect run_command("{operand} -o same_size.svg", input: journey) == CommandResult {}
+    expect read_file("same_size.svg") == run_command("owl.train").stdout
+  })
+}
+
+test "an empty file isn't taken for an empty journey" with scenarios {
+  with_tool(() => {
+    write_file("empty.svg", "")
+    expect run_command("-o empty.svg").exit_code == 1
+  })
+}
+
 test "whatever fails, the saved picture is the old one or the new one" with scenarios {
   with_tool(() => {
     write_file("short.train", "engine\nvia Bohemia")
