@@ -35,4 +35,5 @@
   in rings and stems, but not specks, leaves, stars or peaks. An `ink` below 4 may print nothing at
   any size.
 - A name can't be blank, or hold control characters or bytes that aren't UTF-8.
-- The picture is never saved over the journey that was named.
+- `--out` never saves over the journey. If that came from standard input, any file with exactly the
+  same bytes is taken to be it.

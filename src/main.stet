@@ -21,6 +21,13 @@ Options is cli.Cli { journey as "JOURNEY", out as "-o --out FILE" }
 const mistake_code: u8 = 1
 const trouble_code: u8 = 2
 
+// Standard input has no name, and may be a pipe, so its file is known by what it holds.
+fn would_overwrite(out: Path, input: Path?, written: [u8]) -> Bool {
+  if input is some(path) { return io.is_same_file(path, out) }
+  found = io.stat(out) else return false
+  found.kind == :file and 0 < found.size == written.size and io.read(out) == written
+}
+
 fn run(options: Options) -> u8 {
   // A program with a mistake gets its note, and nothing is printed or saved.
   claim before io.save_or_print(_, _) { parser.parse returned _ }
@@ -29,11 +36,12 @@ fn run(options: Options) -> u8 {
 
   input = options.journey?.path()
   out = options.out?.path()
-  if input is some(from) and out is some(to) and io.is_same_file(from, to) {
+  written = io.reader_or_stdin(input).read_all()
+  if out is some(path) and would_overwrite(path, input, written) {
     return cli.report(cli.invalid("carriage", "--out would overwrite the journey"))
   }
 
-  source = io.reader_or_stdin(input).read_all().utf8_lossy().trim_prefix("\u{feff}")
+  source = written.utf8_lossy().trim_prefix("\u{feff}")
   name = if input is some(path) { "{path}" } else { "(standard input)" }
   journey = parser.parse(source) catch mistake {
     io.print_error(conductor.note(name, source, mistake))
