@@ -35,6 +35,10 @@ expect remark_on("engine colour 5").ends_with("May I offer you one of these: lon
 expect remark_on("train Night Owl").ends_with("travels in double quotes.")
 expect remark_on("engine\nvia A\nvia B").contains("after 1 country, before \"B\"")
 
+test "a note doesn't offer the very word that it refuses" {
+  expect not remark_on("\"engine\"").contains("Might you have meant \"engine\"?")
+}
+
 test "any text is either a journey or gets a note" (source: Text) {
   _ = parser.parse(source) catch e {
     expect note("owl.train", source, e).lines().size == 5
