@@ -1,3 +1,5 @@
+import ./words
+
 fn note_on(source: Str) -> Text {
   _ = parser.parse(source) catch e { return note("owl.train", source, e) }
   panic("the program has no mistake")
@@ -37,6 +39,27 @@ expect remark_on("engine\nvia A\nvia B").contains("after 1 country, before \"B\"
 
 test "a note doesn't offer the very word that it refuses" {
   expect not remark_on("\"engine\"").contains("Might you have meant \"engine\"?")
+}
+
+test "whichever keyword or number is put in quotes, the note blames it and its quotes" {
+  lines: List<Text> = [
+    "train \"A\"",
+    "from x 1 y 2 facing 3 scale 4",
+    "engine \"B\" long 5 size 6",
+    "mail \"C\" bend 7 ink 8",
+    "via \"D\" mirrors shrinks 9 grows 10 turns 11 rattles 12",
+  ]
+
+  for index, line in lines {
+    for word in words.of_line(line, index + 1).filter(word => not word.is_quoted()) {
+      var marked = copy lines
+      marked[index].insert(word.start + word.text.size, "\"")
+      marked[index].insert(word.start, "\"")
+      source = marked.join("\n")
+      expect note_on(source).starts_with("owl.train:{word.line}:{word.start + 1}: ")
+      expect remark_on(source).starts_with("Pardon me, but \"{word.text}\" is in quotes")
+    }
+  }
 }
 
 test "any text is either a journey or gets a note" (source: Text) {
