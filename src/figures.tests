@@ -78,3 +78,8 @@ test "a figure's tones are in range, and it stays within its bounds" (
     }
   }
 }
+
+test "a hairline is still a hairline when its curve is vast" {
+  move = move_of(:sleeper, 1e14, 0.01, 0)
+  expect tone_at(move, 300, 0) > 0.5 and tone_at(move, 300, 12) == 0
+}
