@@ -83,3 +83,26 @@ test "a hairline is still a hairline when its curve is vast" {
   move = move_of(:sleeper, 1e14, 0.01, 0)
   expect tone_at(move, 300, 0) > 0.5 and tone_at(move, 300, 12) == 0
 }
+
+type Power = Int where 12 <= it <= 110
+type Degrees = Int where -360 <= it <= 360
+
+// The longest move that a program can make is about 10^110.
+test "near its start, a vast curve prints as a straight line does" (
+  power: Power,
+  bend: Degrees,
+  ahead: u8,
+  aside: i8,
+) {
+  stock = each(Stock.sleeper, Stock.observation)
+  length = F64.from_decimal(1, power)
+  point = Point { x: F64(ahead), y: F64(aside) / 16 }
+  curved = tone(move_of(stock, length, F64(bend) / each(1.0, 10_000.0), 0), point)
+  expect (curved - tone(move_of(stock, length, 0, 0), point)).abs() < 0.001
+}
+
+test "a curve that's too short to have a radius prints as a point does" {
+  move = move_of(:sleeper, each(5e-324, 1e-310, 1e-200), each(360.0, -1.0), 0)
+  (x, y) = each((0.0, 0.0), (2.0, 0.0), (-1.0, 2.0))
+  expect tone_at(move, x, y) == tone_at(move_of(:sleeper, 0, 0, 0), x, y)
+}
