@@ -82,6 +82,7 @@ test "a figure's tones are in range, and it stays within its bounds" (
 test "a hairline is still a hairline when its curve is vast" {
   move = move_of(:sleeper, 1e14, 0.01, 0)
   expect tone_at(move, 300, 0) > 0.5 and tone_at(move, 300, 12) == 0
+  expect tone_at(move, -12, 0) == 0
 }
 
 type Power = Int where 12 <= it <= 110
@@ -91,14 +92,16 @@ type Degrees = Int where -360 <= it <= 360
 test "near its start, a vast curve prints as a straight line does" (
   power: Power,
   bend: Degrees,
-  ahead: u8,
+  ahead: i8,
   aside: i8,
 ) {
   stock = each(Stock.sleeper, Stock.observation)
   length = F64.from_decimal(1, power)
   point = Point { x: F64(ahead), y: F64(aside) / 16 }
-  curved = tone(move_of(stock, length, F64(bend) / each(1.0, 10_000.0), 0), point)
-  expect (curved - tone(move_of(stock, length, 0, 0), point)).abs() < 0.001
+  degrees = F64(bend) / each(1.0, 10_000.0)
+  var straight = move_of(stock, length, 0, 0)
+  if degrees.abs() == 360 { straight.track.start.x = -200 }  // A full circle comes up from behind.
+  expect (tone(move_of(stock, length, degrees, 0), point) - tone(straight, point)).abs() < 0.001
 }
 
 test "a curve that's too short to have a radius prints as a point does" {

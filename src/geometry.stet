@@ -20,6 +20,9 @@ pub data Arc { start: Point, heading: F64, length: F64, bend: F64 }
 // Below this bend, the circle's radius is too large to compute with.
 const least_bend = 0.000001
 
+// Below this length, the radius may round to 0.
+const least_length = 1e-320
+
 // The point at this fraction of the way along.
 pub fn Arc.point(self, along: F64) -> Point {
   half_turn = @bend * along / 2
@@ -38,7 +41,7 @@ pub fn Point.seen_from(self, origin: Point, heading: F64) -> Point {
 
 // The fraction of the way along at which the arc comes closest to `point`, and how close it comes.
 pub fn Arc.nearest(self, point: Point) -> (F64, F64) {
-  if @length == 0 { return (0.5, point.distance(@start)) }
+  if @length < least_length { return (0.5, point.distance(@start)) }
   seen = point.seen_from(@start, @heading)
   if @bend.abs() < least_bend {
     ahead = seen.x.clamp(0, @length)
@@ -46,10 +49,14 @@ pub fn Arc.nearest(self, point: Point) -> (F64, F64) {
   }
 
   radius = @length / @bend.abs()
-  from_center = Point { x: radius - seen.y * @bend.sign(), y: seen.x }
-  swept = from_center.y.atan2(from_center.x).floor_mod(tau)
+  inward = seen.y * @bend.sign()
+  from_center = Point { x: radius - inward, y: seen.x }
+  angle = from_center.y.atan2(from_center.x)
+  swept = if angle < 0 { angle + tau } else { angle }  // floor_mod would take -1e-17 to 0.
   if swept <= @bend.abs() {
-    return (swept / @bend.abs(), (from_center.length() - radius).abs())
+    // This is `from_center.length() - radius`, in a form that keeps its digits on a vast circle.
+    outside = (seen.dot(seen) - 2 * radius * inward) / (from_center.length() + radius)
+    return (swept / @bend.abs(), outside.abs())
   }
 
   to_start = point.distance(@start)
