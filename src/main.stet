@@ -31,6 +31,8 @@ fn would_overwrite(out: Path, input: Path?, written: [u8]) -> Bool {
 fn run(options: Options) -> u8 {
   // A program with a mistake gets its note, and nothing is printed or saved.
   claim before io.save_or_print(_, _) { parser.parse returned _ }
+  claim never uses files except [files.read, io.save_or_print]
+  claim never uses Stdout except [io.save_or_print, cli.report]
   claim after parser.parse(_) failed _ { conductor.note called and io.print_error called }
   claim if parser.parse failed { succeeds and result == mistake_code }
 

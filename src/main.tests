@@ -1,5 +1,6 @@
 // These tests run the real main on a simulated machine.
 import server/scenarios { CommandResult, check_all_or_nothing, read_file, run_command, write_file }
+import ./programs { Cars, Lands }
 
 const owl = "train \"Owl & <Co>\"\nengine\nsleeper\ndining\nmail\nvia Bohemia turns 40\n"
 
@@ -17,6 +18,18 @@ test "the same picture is printed or saved, from a file or standard input" with 
     expect run_command("-", input: "\u{feff}{owl}") == printed
     expect run_command("owl.train -o old.svg") == CommandResult {}
     expect read_file("old.svg") == printed.stdout
+  })
+}
+
+// The claims are about these stages, and none says that the command puts them together.
+test "the command prints the page of all the journey's moves" (cars: Cars, lands: Lands)
+    with scenarios {
+  source = "engine\n{programs.train(cars)}{programs.route(lands.first_items(cars.size + 1))}"
+  journey = parser.parse(source)
+  wanted = page.svg(journey, halftone.print(travel.moves(journey)))
+  with_tool(() => {
+    result = run_command("", input: source)
+    expect result.exit_code == 0 and result.stdout == wanted
   })
 }
 
