@@ -173,3 +173,17 @@ test "a row's ink is that of the dots in its country, and of no other's" {
     expect row.inks == [ink, ink]
   }
 }
+
+// Without round ends, a line of no length draws nothing.
+test "the dots can be seen: round, over the paper, and between the headline and the timetable" {
+  page = picture("train \"Owl é\"\nengine\ndining size 900\nvia A")
+  (above, some(rest)) = page.cut_text("<path stroke=") else panic("the page has dots")
+  expect above.contains("fill='{paper}'/>") and not rest.contains(paper)
+  expect above.contains(">OWL É</text>") and above.contains(">By night to the coast, via A</text>")
+  expect above.ends_with("<g transform='translate(0 156)' fill='none' stroke-linecap='round'>\n")
+
+  (dots, some(below)) = rest.cut_text("</g>") else panic("the dots' group ends")
+  expect dots.ends_with("<rect width='1200' height='900' stroke='{black}'/>\n")
+  expect below.starts_with("\n<g transform='translate(0 {156 + 900})'>")
+  expect below.contains(">Departs 21:00. The engine reaches the coast alone at 06:00.</text>")
+}
