@@ -112,3 +112,45 @@ test "a well-formed program is accepted, whichever comes first of its train and 
   journey = parse(train + route)
   expect journey.train.size == cars.size + 1 and parse(route + train) == journey
 }
+
+test "each kind of carriage has the README's defaults, and its own title" {
+  (word, title, long, bend, size) = each(
+    ("engine", "Engine", 60.0, 0.0, 5.0),
+    ("sleeper", "Sleeper", 120.0, 60.0, 12.0),
+    ("dining", "Dining car", 0.0, 0.0, 24.0),
+    ("mail", "Mail van", 0.0, 0.0, 50.0),
+    ("tank", "Tank wagon", 0.0, 0.0, 40.0),
+    ("guard", "Guard's van", 0.0, 0.0, 40.0),
+    ("observation", "Observation car", 30.0, 0.0, 50.0),
+    ("coal", "Coal wagon", 110.0, 0.0, 100.0),
+    ("shunter", "Shunter", 50.0, 60.0, 6.0),
+  )
+
+  journey = parse("engine\n{if word == "engine" { "" } else { word }}\nvia A")
+  act = journey.train[journey.train.size - 1].act
+  expect (act.stock.title, act.long, act.bend, act.size, act.ink)
+    == (title, long, bend, size, 100.0)
+  expect journey.title == "The Night Train"
+  expect journey.departure == Departure { x: 600, y: 450, facing: 90, scale: 100 }
+}
+
+test "each number is accepted at the ends of its range, and blamed just past them" {
+  (head, setting, low, high) = each(
+    ("mail", "long", 0.0, 1e6),
+    ("mail", "bend", -360.0, 360.0),
+    ("mail", "size", 0.0, 1e6),
+    ("mail", "ink", 0.0, 100.0),
+    ("via B", "shrinks", 0.0, 100.0),
+    ("via B", "grows", 0.0, 1e6),
+    ("via B", "turns", -360.0, 360.0),
+    ("via B", "rattles", 0.0, 100.0),
+    ("from", "x", -1e6, 1e6),
+    ("from", "y", -1e6, 1e6),
+    ("from", "facing", -360.0, 360.0),
+    ("from", "scale", 0.0, 1e6),
+  )
+
+  start = "engine\nmail\nvia A\n{head} {setting}"
+  expect blame("{start} {each(low, high)}").1 is none
+  expect is_blamed("{start} [{each(low - 0.01, high + 0.01)}]", :out_of_range(setting, low, high))
+}
