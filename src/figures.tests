@@ -109,3 +109,44 @@ test "a curve that's too short to have a radius prints as a point does" {
   (x, y) = each((0.0, 0.0), (2.0, 0.0), (-1.0, 2.0))
   expect tone_at(move, x, y) == tone_at(move_of(:sleeper, 0, 0, 0), x, y)
 }
+
+// Discs are lit from the sheet's corner, and specks are seeded by the sheet, so neither turns.
+test "a figure goes wherever the pen takes it" (
+  stock: Stock,
+  length: u8,
+  bend: i8,
+  size: u8,
+  heading: u8,
+) {
+  move = move_of(stock, F64(length), F64(bend) * 2.8, F64(size) / 2)
+  track = Arc { ..move.track, start: Point { x: 70, y: -30 }, heading: F64(heading) / 40 }
+  at_the_end = Move { ..move, track: Arc { start: track.end(), heading: 0, length: 0, bend: 0 } }
+  for row in -15..=15 {
+    for column in -15..=15 {
+      point =
+        track.point(0.75).plus(Point { x: F64(column) * 7.13 + 0.37, y: F64(row) * 7.13 + 0.21 })
+      wanted = if stock is :dining | :mail {
+        tone(at_the_end, point)
+      } else {
+        tone(move, point.seen_from(track.start, track.heading))
+      }
+
+      expect (tone(Move { ..move, track }, point) - wanted).abs() < 0.001
+    }
+  }
+}
+
+test "half the ink gives half the tone" {
+  move = move_of(each(Stock.all), 40, 30, 60)
+  var inked = 0
+  for at in 0..10_000 {
+    (x, y) = (F64(at % 100 - 30), F64(at / 100 - 50))
+    full = tone_at(move, x, y)
+    if full > 0.1 {
+      expect (tone_at(Move { ..move, ink: 50 }, x, y) - full / 2).abs() < 0.001
+      inked += 1
+    }
+  }
+
+  expect inked > 100
+}

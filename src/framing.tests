@@ -16,6 +16,8 @@ fn fits_as_advised(from: Str, rest: Str) -> Bool {
 
 expect advice("engine\nsleeper\nvia A") is none
 expect advice("engine\nsleeper long 5000 ink 0\nvia A") is not none
+expect advice("engine\ndining size 5000 ink 0\nvia A") is none
+expect advice("engine\ndining size 5000 ink 4\nvia A") is not none
 expect advice("from x 1190\nengine long 100\nvia A") == Departure { x: 550 }
 expect fits_as_advised("", "engine\n{"mail\n".repeat(300)}via A grows 100")
 expect fits_as_advised("from x -1000000 scale 1000000", "engine long 1000000\nvia A")

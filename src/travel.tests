@@ -47,6 +47,12 @@ test "rough track varies the sizes in its own country, and leaves the pen's path
   expect rough[4].size == 10
 }
 
+test "rough track makes some figures larger and some smaller" {
+  rough = moves(journey_of(List.filled(8, quarter), [Country { ..plain(), rattle: 0.5 }]))
+  sizes = rough.filter(move => move.stock == :sleeper).map(move => move.size)
+  expect sizes.any(size => size < 7) and sizes.any(size => size > 13)
+}
+
 test "a shunter extends the main line, and sends the rest of the train down a branch" {
   shunter = Act { stock: :shunter, long: 10, bend: 90, size: 1 }
   branch = Act { ..quarter, long: 100, bend: 0 }
