@@ -8,6 +8,14 @@
   stays that way. Shells and ferns come from that.
 - **May the picture be scaled to fit the page?** No. Changing a late carriage would then move all
   that was drawn before it. The sheet is fixed, and the journey says where on it to start.
+- **Must the engine's last stroke be seen?** It slips behind earlier figures like any other, so
+  `engine`, `dining size 70`, `via A` hides it altogether. Printed on top it would always show, but
+  changing a carriage would then move it over dots that were drawn before that carriage's first move.
+- **Should a train have a greatest length?** It has none. Time and memory grow with the square of its
+  length, and a train that uses up the memory gets no note. A limit would give it one.
+- **Should every figure show, however small or pale?** Lines and discs do, as below. Specks, leaves,
+  stars and peaks can shrink away, and an `ink` below 4 may print nothing, with no word from the
+  conductor. Each could keep one faint dot instead.
 
 ## Rules that must always hold
 1. Every journey ends, however it's written.
@@ -23,7 +31,9 @@
 - Only a program's first mistake is reported, and then nothing is printed or saved.
 - The same program always gives the same picture. Chance depends only on a move's country number, its
   carriage's place in the train, and where it is on the sheet.
-- The engine's last stroke slips behind earlier figures like any other, so a journey can hide it.
+- The advice on fitting goes by a box around each figure, so it can come when all the ink is on the
+  sheet, as when leaves point away from a nearby edge.
+- A long name is set in smaller type to fit its place, however small that makes it.
 - Every train leaves at 21:00 and arrives at 06:00, with equal time in each country. The ink warms
   from blue-black to red over the night.
 - A carriage spends the night in the country of its last move.
@@ -32,8 +42,7 @@
 - A train whose customs grow it more than 10^100 times, over any stretch of the night, is a mistake,
   even if it shrank first. Its numbers couldn't be relied on.
 - Lines and discs never get too thin for the dots to show, however far the train shrinks. That takes
-  in rings and stems, but not specks, leaves, stars or peaks. An `ink` below 4 may print nothing at
-  any size.
+  in rings and stems.
 - A name can't be blank, or hold control characters or bytes that aren't UTF-8.
 - `--out` never saves over the journey. If that came from standard input, any file with exactly the
   same bytes is taken to be it.
