@@ -9,8 +9,9 @@
 - **May the picture be scaled to fit the page?** No. Changing a late carriage would then move all
   that was drawn before it. The sheet is fixed, and the journey says where on it to start.
 - **Must the engine's last stroke be seen?** It slips behind earlier figures like any other, so
-  `engine`, `dining size 70`, `via A` hides it altogether. Printed on top it would always show, but
-  changing a carriage would then move it over dots that were drawn before that carriage's first move.
+  `engine`, `dining size 70`, `via A` hides it altogether, and so do both edits that dandelion.train
+  suggests. Printed on top it would always show, but changing a carriage could then move it over dots
+  that were drawn before that carriage's first move.
 - **Should a train have a greatest length?** It has none. Time and memory grow with the square of its
   length, and a train that uses up the memory gets no note. A limit would give it one.
 - **Should every figure show, however small or pale?** Lines and discs do, as below. Specks, leaves,
