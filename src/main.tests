@@ -74,6 +74,27 @@ test "a train that shrinks to almost nothing and then outgrows every number gets
   })
 }
 
+test "a train of 1,000 vehicles runs, and a longer one gets a note" with scenarios {
+  with_tool(() => {
+    write_file("long.train", "engine\n{"mail\n".repeat(1000)}via A\n")
+    note = """
+      long.train:1001:1: a note from the conductor
+
+        1001 | mail
+               ^^^^
+      I'm sorry, but a train may have 1,000 vehicles at most, counting the engine. Would you end it before this "mail"?
+
+      """
+    expect run_command("long.train -o old.svg") == CommandResult { exit_code: 1, stderr: note }
+    expect read_file("old.svg") == "old"
+    expect run_command("long.train") == CommandResult { exit_code: 1, stderr: note }
+
+    write_file("full.train", "engine\n{"mail\n".repeat(999)}via A\n")
+    full = run_command("full.train")
+    expect full.exit_code == 0 and full.stdout.count(">A</text>") == 1000
+  })
+}
+
 test "trouble with files is told apart from a mistake" with scenarios {
   with_tool(() => {
     expect run_command("x")
