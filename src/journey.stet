@@ -35,8 +35,11 @@ pub data Country {
 // `facing` is a compass bearing, and `scale` is a percentage.
 pub data Departure { x: F64 = 600, y: F64 = 450, facing: F64 = 90, scale: F64 = 100 }
 
+// The most vehicles in a train, counting the engine. Its moves grow with the square of its length.
+pub const longest_train = 1000
+
 pub data Journey { title: Text, departure: Departure, train: List<Carriage>, route: List<Country> }
-  where train.size > 0 and train[0].act.stock == :engine and route.size > 0
+  where 0 < train.size <= longest_train and train[0].act.stock == :engine and route.size > 0
 
 // A leg is one performance, counted from 0. The route starts again if it's shorter than the train.
 pub fn Journey.country(self, leg: Size) -> read Country { @route[leg % @route.size] }

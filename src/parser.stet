@@ -268,6 +268,7 @@ pub fn parse(source: Str) -> Journey {
   claim terminates
   claim if fails Mistake(found) { found.points_into(source) }
   claim if succeeds { describes(source.lines(), result) }
+  claim if carriage_lines(source.lines()).size > 1000 { fails }
 
   var draft = Draft {}, first_word: Word? = none
   for index, line in source.lines() {
