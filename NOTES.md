@@ -12,8 +12,8 @@
   `engine`, `dining size 70`, `via A` hides it altogether, and so do both edits that dandelion.train
   suggests. Printed on top it would always show, but changing a carriage could then move it over dots
   that were drawn before that carriage's first move.
-- **Should a train have a greatest length?** It has none. Time and memory grow with the square of its
-  length, and a train that uses up the memory gets no note. A limit would give it one.
+- **Should a program's text have a greatest size?** It has none, and is read whole before any note is
+  written. Ten million lines of `mail` get their note in 400 MB, but input that never ends gets none.
 - **Should every figure show, however small or pale?** Lines and discs do, as below. Specks, leaves,
   stars and peaks can shrink away, and an `ink` below 4 may print nothing, with no word from the
   conductor. Each could keep one faint dot instead.
@@ -27,9 +27,12 @@
 5. The dots thin toward dawn: the same move never prints heavier in a later country.
 6. The timetable shows each carriage in the country where it really made its last move.
 7. A mistake gets a courteous note that points to the exact word, and never a crash or half a picture.
+8. A train of 1,000 vehicles runs, counting the engine, and a longer one gets a note and never a crash.
 
 ## Other rules
-- Only a program's first mistake is reported, and then nothing is printed or saved.
+- Only a program's first mistake is reported, and then nothing is printed or saved. A route that's
+  too long or overgrown is judged against the whole train as written, and only comes before the note on
+  the 1,001st vehicle if it's blamed on an earlier line.
 - The same program always gives the same picture. Chance depends only on a move's country number, its
   carriage's place in the train, and where it is on the sheet.
 - The advice on fitting goes by a box around each figure, so it can come when all the ink is on the

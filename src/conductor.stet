@@ -1,6 +1,6 @@
 // The conductor's notes: everything that's said to the author about a program.
 import unicode
-import ./journey { Departure }
+import ./journey { Departure, longest_train }
 import ./parser { Mistake }
 
 // The fewest letters to add, drop or change to turn one word into the other.
@@ -65,6 +65,7 @@ fn remark(mistake: Mistake) -> Text {
     :engine_not_first =>
       "I'm sorry, but {word} has nothing to pull it. Would you put an \"engine\" in front?"
     :second_engine => "I'm sorry, but we run with a single engine. Might a \"sleeper\" do instead?"
+    :too_long => "I'm sorry, but a train may have {longest_train.with_commas()} vehicles at most, counting the engine. Would you end it before this {word}?"
     :no_route => "Pardon me, but the train has nowhere to go after {word}. Would you add a line such as \"via Bohemia\"?"
     :never_reached(count) => "I'm sorry, but this train runs out after {count.with_noun("country", "countries")}, before {word}. Would you add a carriage, or shorten the route?"
     :overgrown =>

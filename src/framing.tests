@@ -34,6 +34,11 @@ test "the advice makes the picture fit" (
     .map(((stock, long, bend, size)) => "{stock.name} long {long} bend {bend} size {size}\n")
   rest = "engine\n{lines.join("")}via A grows {growth}"
 
+  if lines.size >= 1000 {
+    expect parser.parse(rest) fails parser.Mistake { problem: :too_long, .. }
+    return
+  }
+
   // A long train that grows this fast is refused, and has no picture to fit.
   if (1 + F64(growth) / 100).powi(lines.size + 1) > 1e100 {
     expect parser.parse(rest) fails parser.Mistake { problem: :overgrown, .. }

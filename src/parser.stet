@@ -1,7 +1,7 @@
 // Reads a program, or finds its first mistake and the word that's to blame.
 part grammar
 
-import ./journey { Act, Carriage, Country, Departure, Journey, Stock }
+import ./journey { Act, Carriage, Country, Departure, Journey, Stock, longest_train }
 import ./travel
 import ./words { Word, spellings, texts_of }
 
@@ -20,6 +20,7 @@ pub type Problem =
   | no_train
   | engine_not_first
   | second_engine
+  | too_long
   | no_route
   | never_reached(country_count: Size)
   | overgrown
@@ -80,7 +81,7 @@ fn read_number(word: Word, setting: Setting) -> F64 {
 }
 
 fn read_settings(owner: Word, words: [Word], allowed: [Setting]) -> List<Given> {
-  claim if fails Mistake(found) { words.has(found.word) }
+  claim if fails Mistake(found) { words.has(found.word) and found.problem != :too_long }
   claim if succeeds {
     every each in result { words.has(each.word) }
   }
@@ -133,6 +134,10 @@ fn read_name(word: Word) -> Text {
 
 // A country, with the words that a later note about it would point to.
 data Stop { country: Country, name: Word, growth: Word? }
+
+spec fn Stop.stands_in(self, source: Str) -> Bool {
+  @name.stands_in(source) and if @growth is some(word) { word.stands_in(source) }
+}
 
 fn read_stop(via: Word, words: [Word]) -> Stop {
   claim if succeeds { describes_country(texts_of(words), result.country) }
@@ -218,16 +223,22 @@ data Draft {
 
 // Every word that's been kept for a later note is in the program.
 spec fn Draft.quotes(self, source: Str) -> Bool {
-  (if @last_carriage is some(word) { word.stands_in(source) }) and every stop in @stops {
-    stop.name.stands_in(source) and if stop.growth is some(word) { word.stands_in(source) }
-  }
+  (if @last_carriage is some(word) { word.stands_in(source) })
+    and every stop in @stops { stop.stands_in(source) }
 }
 
 fn Draft.add_line(edit self, head: Word, rest: [Word]) {
   claim if fails Mistake(found) { found.word == head or rest.has(found.word) }
+  claim if fails Mistake(found) {
+    if found.problem == :too_long {
+      found.word == head and Stock.from_name(head.text) is not none and old @train.size == 1000
+    }
+  }
+
   claim if succeeds { @adds_to(old self, head.text, texts_of(rest)) }
 
   if Stock.from_name(head.text) is some(stock) {
+    if @train.size == longest_train { fail mistake(head, :too_long) }
     if @train.is_empty() and stock != :engine { fail mistake(head, :engine_not_first) }
     if not @train.is_empty() and stock == :engine { fail mistake(head, :second_engine) }
     @train.push(read_carriage(stock, head, rest))
@@ -249,7 +260,8 @@ fn Draft.add_line(edit self, head: Word, rest: [Word]) {
 fn check_route(stops: [Stop], legs: Size) {
   require stops.size > 0
   claim if fails Mistake(found) {
-    any stop in stops { found.word == stop.name or stop.growth == found.word }
+    found.problem != :too_long
+      and any stop in stops { found.word == stop.name or stop.growth == found.word }
   }
 
   if stops.get(legs) is some(stop) { fail mistake(stop.name, :never_reached(legs)) }
@@ -264,11 +276,42 @@ fn check_route(stops: [Stop], legs: Size) {
   }
 }
 
+// A route's mistakes only show against the whole of it and the whole train. So this reads on past
+// the vehicle that's one too many, keeping no carriages, in case one is on a line above it.
+fn check_route_above(source: Str, surplus: Word) {
+  claim if fails Mistake(found) { found.word.stands_in(source) and found.problem != :too_long }
+
+  var stops = List<Stop>(), legs: Size = 0
+  for index, line in source.lines() {
+    invariant legs <= index and every stop in stops { stop.stands_in(source) }
+
+    on_line = words.of_line(line, index + 1)
+    head = on_line.first() else continue
+    if Stock.from_name(head.text) is not none { legs += 1 }
+    if head.text == "via" {
+      stops.push(read_stop(head, on_line[1..]) catch _ { return })
+    }
+  }
+
+  if stops.is_empty() { return }
+  check_route(stops, legs) catch found {
+    if found.word.line < surplus.line { fail found }
+  }
+}
+
 pub fn parse(source: Str) -> Journey {
   claim terminates
   claim if fails Mistake(found) { found.points_into(source) }
   claim if succeeds { describes(source.lines(), result) }
+
+  // A train is refused for its length at its 1,001st vehicle, and nowhere else.
   claim if carriage_lines(source.lines()).size > 1000 { fails }
+  claim if fails Mistake(found) {
+    if found.problem == :too_long {
+      is_carriage_line(source.lines()[found.word.line - 1])
+        and carriage_lines(source.lines()[..found.word.line - 1]).size == 1000
+    }
+  }
 
   var draft = Draft {}, first_word: Word? = none
   for index, line in source.lines() {
@@ -282,7 +325,15 @@ pub fn parse(source: Str) -> Journey {
     on_line = words.of_line(line, index + 1)
     head = on_line.first() else continue
     if first_word is none { first_word = head }
-    draft.add_line(head, on_line[1..])
+    draft.add_line(head, on_line[1..]) catch found {
+      if found.problem == :too_long {
+        prove is_carriage_line(line) and carriage_lines(source.lines()[..index]).size == 1000
+        check_route_above(source, head)
+      }
+
+      fail found
+    }
+
     prove texts_of(on_line[1..]) == spellings(line)[1..]
   }
 

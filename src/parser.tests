@@ -71,6 +71,35 @@ expect is_blamed("engine\n[mail] size 3", :no_route)
 expect is_blamed("engine\nmail\nvia A\nvia B\nvia [C]\nvia D", :never_reached(2))
 expect is_blamed("engine\n{"mail\n".repeat(400)}via A turns 1 [grows] 100", :overgrown)
 
+// An engine and 999 carriages, with lines between them that aren't vehicles.
+fn full_train() -> Text {
+  "train T\nengine\n\n# mail\nfrom x 5\n{"mail\n".repeat(999)}"
+}
+
+test "the 1,001st vehicle is blamed, whatever it is and whatever follows it" {
+  vehicle = each(Stock.all).name
+  after = each("", " oops", "\noops", "\nmail\nvia A", "\nvia A turns 400")
+  expect is_blamed("{full_train()}  [{vehicle}]{after}", :too_long)
+}
+
+expect blame("via A\n{full_train()}via B").1 is none
+expect is_blamed("[via]\n{full_train()}mail", :missing_name)
+expect is_blamed("engine\n{"mail\n".repeat(998)}mail [ink]\nmail\nvia A", :missing_number)
+
+test "a route's mistake comes before a train's length just if it's on an earlier line" {
+  expect is_blamed("via A [grows] 100\n{full_train()}mail", :overgrown)
+  expect is_blamed("{full_train()}[mail]\nvia A grows 100", :too_long)
+  expect is_blamed(
+    "{"via A\n".repeat(1002)}via [B]\n{full_train()}mail\nmail",
+    :never_reached(1002),
+  )
+  expect is_blamed("{full_train()}[mail]\n{"via A\n".repeat(1002)}", :too_long)
+
+  // These routes are sound, though they wouldn't be if the program ended at the 1,001st vehicle.
+  expect is_blamed("via A grows 100\n{full_train()}[mail]\nvia B shrinks 50", :too_long)
+  expect is_blamed("{"via A\n".repeat(1002)}{full_train()}[mail]\nmail", :too_long)
+}
+
 test "whichever word is misspelled, that's the one that's blamed" {
   source = "from x 1 facing 2\nengine long 3\n  mail\tsize 4  ink 5\nvia \"É è\" mirrors turns 6"
   lines = source.lines().map(line => "{line}")

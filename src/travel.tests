@@ -63,7 +63,9 @@ test "a shunter extends the main line, and sends the rest of the train down a br
   expect ends_at(made[3], 130, 100) and ends_at(made[4], 70, -10)
 }
 
-test "the pen never jumps without a shunter" (settings: List<(u8, i8)>, turn: i8, mirrors: Bool) {
+type Curves = List<(u8, i8)> where it.size < 1000
+
+test "the pen never jumps without a shunter" (settings: Curves, turn: i8, mirrors: Bool) {
   acts = settings.map(((long, bend)) => Act { ..quarter, long: F64(long), bend: F64(bend) })
   made = moves(journey_of(acts, [Country { ..plain(), zoom: 0.9, turn: F64(turn), mirrors }]))
   for at in 1..made.size { expect made[at].track.start == made[at - 1].track.end() }

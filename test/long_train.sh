@@ -6,3 +6,12 @@ set -eu
 "$PROGRAM" long.train -o long.svg
 [ "$(grep -c '>Bohemia</text>' long.svg)" = 1000 ]
 [ "$(tail -n 1 long.svg)" = '</svg>' ]
+
+# A million would make more moves than any memory holds.
+{ echo engine; yes mail | head -n 1000000; echo 'via Bohemia'; } > endless.train
+code=0
+"$PROGRAM" endless.train -o endless.svg > out 2> err || code=$?
+[ "$code" = 1 ]
+[ ! -s out ]
+[ ! -e endless.svg ]
+grep -q '^endless.train:1001:1: a note from the conductor$' err
