@@ -57,6 +57,44 @@ test "a picture that leaves the sheet is still drawn, with advice" with scenario
   })
 }
 
+fn word_on_hiding(number: Int, country: Str) -> Text {
+  "A word from the conductor: the engine's last stroke is hidden behind No. {number} in {country}.\n"
+}
+
+test "a picture whose last stroke is hidden is still drawn, with a word on what hid it"
+    with scenarios {
+  (source, number, country) = each(
+    ("engine\ndining size 70\nvia A\n", 2, "A"),
+    (
+      """
+        from x 100
+        engine
+        dining size 20
+        sleeper long 200 bend 0
+        via Bohemia
+        via "Upper Moravia" grows 200
+        via Silesia shrinks 75
+        """,
+      2,
+      "Upper Moravia",
+    ),
+    (
+      "engine long 100 size 20\ndining ink 0\nvia Savoy\nvia Piedmont turns 180 shrinks 50",
+      1,
+      "Savoy",
+    ),
+  )
+
+  journey = parser.parse(source)
+  picture = page.svg(journey, halftone.print(travel.moves(journey)))
+  stderr = word_on_hiding(number, country)
+  with_tool(() => {
+    expect run_command("", input: source) == CommandResult { stdout: picture, stderr }
+    expect run_command("-o old.svg", input: source) == CommandResult { stderr }
+    expect read_file("old.svg") == picture
+  })
+}
+
 test "a byte that isn't UTF-8 is blamed on its word" with scenarios {
   with_tool(() => {
     result = run_command("", input: concat(["engine\nvia F", [u8(0xf6)], "hn"]))
