@@ -1,6 +1,6 @@
 // These tests run the real main on a simulated machine.
 import server/scenarios { CommandResult, check_all_or_nothing, read_file, run_command, write_file }
-import ./programs { Cars, Lands }
+import ./programs { Car, Cars, Lands }
 
 const owl = "train \"Owl & <Co>\"\nengine\nsleeper\ndining\nmail\nvia Bohemia turns 40\n"
 
@@ -92,6 +92,48 @@ test "a picture whose last stroke is hidden is still drawn, with a word on what 
     expect run_command("", input: source) == CommandResult { stdout: picture, stderr }
     expect run_command("-o old.svg", input: source) == CommandResult { stderr }
     expect read_file("old.svg") == picture
+  })
+}
+
+// Prints each move on a bare sheet of its own, and gives each dot of the last to the first move
+// that has it. Returns what the conductor should say of that.
+fn due_word_on_hiding(source: Str) -> Text {
+  journey = parser.parse(source)
+  moves = travel.moves(journey)
+  sheets = moves.map(move => halftone.print([move]))
+  last = moves.size - 1
+  var taken = List.filled(moves.size, 0)
+  for row in 0..halftone.row_count {
+    for column in 0..halftone.column_count {
+      if sheets[last].dot(row, column) is none { continue }
+      first = sheets.find_where(sheet => sheet.dot(row, column) is not none) else panic("one has")
+      taken[first] += 1
+    }
+  }
+
+  if taken.sum() == 0 or taken[last] > 0 { return "" }
+  most = taken.find_where(count => count == taken.max()) else panic("one took the most")
+  word_on_hiding(moves[most].position + 1, journey.route[moves[most].leg % journey.route.size].name)
+}
+
+// The pen hardly travels, so that figures pile up on the last stroke, or just miss a dot of it.
+test "the conductor calls the last stroke hidden exactly when it is, even at the sheet's edge" (
+  long: u8,
+  size: u8,
+  cars: Cars,
+  lands: Lands,
+  edge: i8?,
+) with scenarios {
+  x = edge.map(offset => Int(offset) / 4) else 600
+  huddled = cars.map(car => Car { ..car, long: (car.long else 0) % 8 })
+  source = "from x {x}\nengine long {long % 24} size {size % 12}\n"
+    + programs.train(huddled)
+    + programs.route(lands.first_items(cars.size + 1))
+  with_tool(() => {
+    result = run_command("-o old.svg", input: source)
+    expect result.exit_code == 0
+    expect result.stderr.cut_text("A word from the conductor: we run off").0
+      == due_word_on_hiding(source)
   })
 }
 
