@@ -8,10 +8,6 @@
   stays that way. Shells and ferns come from that.
 - **May the picture be scaled to fit the page?** No. Changing a late carriage would then move all
   that was drawn before it. The sheet is fixed, and the journey says where on it to start.
-- **Must the engine's last stroke be seen?** It slips behind earlier figures like any other, so
-  `engine`, `dining size 70`, `via A` hides it altogether, and so do both edits that dandelion.train
-  suggests. Printed on top it would always show, but changing a carriage could then move it over dots
-  that were drawn before that carriage's first move.
 - **Should a program's text have a greatest size?** It has none, and is read whole before any note is
   written. Ten million lines of `mail` get their note in 400 MB, but input that never ends gets none.
 - **Should every figure show, however small or pale?** Lines and discs do, as below. Specks, leaves,
@@ -28,6 +24,8 @@
 6. The timetable shows each carriage in the country where it really made its last move.
 7. A mistake gets a courteous note that points to the exact word, and never a crash or half a picture.
 8. A train of 1,000 vehicles runs, counting the engine, and a longer one gets a note and never a crash.
+9. The conductor calls the last stroke hidden exactly when it is: when it would print at least one dot
+   on a bare sheet, and earlier moves have taken every one of those dots.
 
 ## Other rules
 - Only a program's first mistake is reported, and then nothing is printed or saved. A route that's
@@ -35,6 +33,9 @@
   the 1,001st vehicle if it's blamed on an earlier line.
 - The same program always gives the same picture. Chance depends only on a move's country number, its
   carriage's place in the train, and where it is on the sheet.
+- The engine's last stroke slips behind earlier figures like any other, and need not be seen. The word
+  on a hidden one names the single move that took the most of its dots, or on a tie the earliest, and
+  that may be the engine's own. It goes to standard error, ahead of any advice on fitting.
 - The advice on fitting goes by a box around each figure, so it can come when all the ink is on the
   sheet, as when leaves point away from a nearby edge.
 - A long name is set in smaller type to fit its place, however small that makes it.

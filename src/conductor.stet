@@ -1,6 +1,7 @@
 // The conductor's notes: everything that's said to the author about a program.
 import unicode
-import ./journey { Departure, longest_train }
+import ./ending { Turn }
+import ./journey { Departure, Journey, longest_train }
 import ./parser { Mistake }
 
 // The fewest letters to add, drop or change to turn one word into the other.
@@ -98,6 +99,12 @@ pub fn note(file_name: Str, source: Str, mistake: Mistake) -> Text {
     {indent}{underline}
     {remark(mistake)}
     """
+}
+
+// Carriages are numbered from 1, as in the timetable.
+pub fn hidden_ending(journey: Journey, hider: Turn) -> Text {
+  place = "No. {hider.position + 1} in {journey.country(hider.leg).name}"
+  "A word from the conductor: the engine's last stroke is hidden behind {place}."
 }
 
 // This isn't a mistake, since the author may have meant to crop the picture.

@@ -4,6 +4,7 @@ must only panic explicitly
 import cli
 import io
 import ./conductor
+import ./ending
 import ./framing
 import ./halftone
 import ./page
@@ -51,8 +52,13 @@ fn run(options: Options) -> u8 {
   }
 
   moves = travel.moves(journey)
-  svg = page.svg(journey, halftone.print(moves))
+  plate = halftone.print(moves)
+  svg = page.svg(journey, plate)
   io.save_or_print(out, add => add(svg))
+  if ending.hider(plate, moves[moves.size - 1]) is some(turn) {
+    io.print_error(conductor.hidden_ending(journey, turn))
+  }
+
   if framing.better_departure(journey.departure, moves) is some(better) {
     io.print_error(conductor.off_the_sheet(better))
   }

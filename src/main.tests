@@ -95,6 +95,16 @@ test "a picture whose last stroke is hidden is still drawn, with a word on what 
   })
 }
 
+test "the advice on fitting follows the word on a hidden stroke" with scenarios {
+  with_tool(() => {
+    result = run_command("", input: "engine\ndining size 700\nvia A")
+    expect result.exit_code == 0 and result.stderr.lines().size == 3
+    expect result.stderr.starts_with(
+      "{word_on_hiding(2, "A")}A word from the conductor: we run off"
+    )
+  })
+}
+
 // Prints each move on a bare sheet of its own, and gives each dot of the last to the first move
 // that has it. Returns what the conductor should say of that.
 fn due_word_on_hiding(source: Str) -> Text {
