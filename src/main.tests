@@ -227,16 +227,31 @@ test "whatever fails, the saved picture is the old one or the new one" with scen
 
 const journeys = embed "../journeys/"
 
-test "each included journey fits the sheet, and ends in a stroke that can be seen" {
-  expect journeys.size >= 6
-  (_, source) = journeys[each(0..journeys.size)]
-  journey = parser.parse(source.utf8_lossy())
-  moves = travel.moves(journey)
-  expect framing.better_departure(journey.departure, moves) is none
-  var last_dots = 0
-  halftone.print(moves).each_dot((_, _, dot) => {
-    if dot.leg == journey.train.size - 1 { last_dots += 1 }
+fn last_stroke_dots(source: Str) -> Int {
+  journey = parser.parse(source)
+  var count = 0
+  halftone.print(travel.moves(journey)).each_dot((_, _, dot) => {
+    if dot.leg == journey.train.size - 1 { count += 1 }
   })
 
-  expect last_dots >= 8
+  count
+}
+
+test "each included journey fits the sheet, and ends in a stroke that can be seen" {
+  expect journeys.size >= 6
+  source = journeys[each(0..journeys.size)].1.utf8_lossy()
+  journey = parser.parse(source)
+  expect framing.better_departure(journey.departure, travel.moves(journey)) is none
+  expect last_stroke_dots(source) >= 8
+}
+
+const dandelion: [u8] = embed "../journeys/dandelion.train"
+
+test "the edits that the dandelion suggests keep its ending in sight, alone or together" {
+  source = dandelion.utf8_lossy()
+  [_, turn, _, shunt, _] = source.lines()[1].split('`').list() else panic("it suggests two edits")
+  edited = source
+    .replace("turns 23", each("turns 23", turn))
+    .replace("shunter long 0", "shunter {each("long 0", shunt)}")
+  expect last_stroke_dots(edited) >= 8
 }
