@@ -1,5 +1,5 @@
 # A shunter that goes nowhere brings the train back to the middle in every country.
-# Try: `turns 137.5`, as a sunflower would, or give the shunter `long 40`.
+# Try: `turns 20` in all three countries, or give the first sleeper `bend 120` to curl it up.
 train "Dandelion Mail"
 from x 443 y 326 facing 0 scale 144
 

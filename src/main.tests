@@ -249,9 +249,9 @@ const dandelion: [u8] = embed "../journeys/dandelion.train"
 
 test "the edits that the dandelion suggests keep its ending in sight, alone or together" {
   source = dandelion.utf8_lossy()
-  [_, turn, _, shunt, _] = source.lines()[1].split('`').list() else panic("it suggests two edits")
+  [_, turn, _, bend, _] = source.lines()[1].split('`').list() else panic("it suggests two edits")
   edited = source
     .replace("turns 23", each("turns 23", turn))
-    .replace("shunter long 0", "shunter {each("long 0", shunt)}")
+    .replace("long 130 bend 40", "long 130 {each("bend 40", bend)}")
   expect last_stroke_dots(edited) >= 8
 }
