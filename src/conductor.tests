@@ -62,6 +62,16 @@ test "whichever keyword or number is put in quotes, the note blames it and its q
   }
 }
 
+const on_quotes = " If it's a name, or part of one, the whole name travels in \"double quotes\"."
+
+test "a name without its quotes gets a word about them" {
+  expect remark_on("engine\nvia Upper Moravia")
+    == "Pardon me, but \"Moravia\" doesn't go with \"via\". May I offer you one of these: mirrors, shrinks, grows, turns, rattles?{on_quotes}"
+  expect remark_on("engine\nsleeper Morpheus\nvia A")
+    == "Pardon me, but \"Morpheus\" doesn't go with \"sleeper\". May I offer you one of these: long, bend, size, ink?{on_quotes}"
+  expect remark_on("engine\nsleeper lnog 80\nvia A").ends_with("Might you have meant \"long\"?")
+}
+
 test "any text is either a journey or gets a note" (source: Text) {
   _ = parser.parse(source) catch e {
     expect note("owl.train", source, e).lines().size == 5
