@@ -1,3 +1,4 @@
+import ./journey { Stock }
 import ./words
 
 fn note_on(source: Str) -> Text {
@@ -70,6 +71,35 @@ test "a name without its quotes gets a word about them" {
   expect remark_on("engine\nsleeper Morpheus\nvia A")
     == "Pardon me, but \"Morpheus\" doesn't go with \"sleeper\". May I offer you one of these: long, bend, size, ink?{on_quotes}"
   expect remark_on("engine\nsleeper lnog 80\nvia A").ends_with("Might you have meant \"long\"?")
+}
+
+test "the word about quotes follows the list of settings just where a name could go on" {
+  vehicle = each(Stock.all).name
+  (start, could_be_name) = each(
+    ("{vehicle}", true),
+    ("{vehicle} \"Owl\"", false),
+    ("{vehicle} size 5", false),
+    ("via Upper", true),
+    ("via {vehicle}", true),
+    ("via \"Upper\"", false),
+    ("via Upper mirrors", false),
+    ("via Upper turns 5", false),
+    ("from", false),
+    ("from x 5", false),
+  )
+
+  stray = each("Moravia", "Föhnland", "1927")
+  source =
+    "{if vehicle == "engine" { "" } else { "engine" }}\n{start} {stray}{each("", " Express")}"
+  expect note_on(source).starts_with("owl.train:2:{start.size + 2}: ")
+  expect remark_on(source).contains("May I offer you one of these: ")
+  expect remark_on(source).ends_with(if could_be_name { "?{on_quotes}" } else { "?" })
+}
+
+test "a note that doesn't list the settings has no word about missing quotes" {
+  source =
+    each("engine Sise", "via Upper Mirror", "engine\nMorpheus", "via A \"B\"", "train Night Owl")
+  expect not remark_on(source).contains("If it's a name")
 }
 
 test "any text is either a journey or gets a note" (source: Text) {
