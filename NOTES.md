@@ -31,6 +31,9 @@
 - Only a program's first mistake is reported, and then nothing is printed or saved. A route that's
   too long or overgrown is judged against the whole train as written, and only comes before the note on
   the 1,001st vehicle if it's blamed on an earlier line.
+- A note that lists the settings goes on to say that a name travels in double quotes, if the refused
+  word comes straight after a vehicle's keyword or a country's unquoted name. One that asks "Might you
+  have meant" never does.
 - The same program always gives the same picture. Chance depends only on a move's country number, its
   carriage's place in the train, and where it is on the sheet.
 - The engine's last stroke slips behind earlier figures like any other, and need not be seen. The word

@@ -26,10 +26,12 @@ fn likely_meant(typed: Str, choices: [Text]) -> Text? {
   if edit_distance(lower, closest) <= min(closest.size / 2, 2) { closest } else { none }
 }
 
-fn offer(typed: Str, choices: [Text]) -> Text {
+fn offer(typed: Str, choices: [Text], could_be_name: Bool = false) -> Text {
   if likely_meant(typed, choices) is some(meant) { return "Might you have meant \"{meant}\"?" }
   if choices.is_empty() { return "A name of several words travels in double quotes." }
-  "May I offer you one of these: {choices.join(", ")}?"
+  listed = "May I offer you one of these: {choices.join(", ")}?"
+  if not could_be_name { return listed }
+  "{listed} If it's a name, or part of one, the whole name travels in \"double quotes\"."
 }
 
 // Keeps a program's own text from acting on the terminal.
@@ -50,11 +52,11 @@ fn remark(mistake: Mistake) -> Text {
   typed = legible(mistake.word.text)
   word = if mistake.word.is_quoted() { typed } else { "\"{typed}\"" }
   match mistake.problem {
-    :unknown_line(_) | :unknown_setting(_, _) | :not_a_number if mistake.word.is_quoted() => "Pardon me, but {word} is in quotes. Those are only for a name, which comes second on its line."
+    :unknown_line(_) | :unknown_setting(_, _, _) | :not_a_number if mistake.word.is_quoted() => "Pardon me, but {word} is in quotes. Those are only for a name, which comes second on its line."
     :unknown_line(choices) =>
       "Pardon me, but we have no {word} on this railway. {offer(typed, choices)}"
-    :unknown_setting(owner, choices) =>
-      "Pardon me, but {word} doesn't go with \"{owner}\". {offer(typed, choices)}"
+    :unknown_setting(owner, choices, could_be_name) =>
+      "Pardon me, but {word} doesn't go with \"{owner}\". {offer(typed, choices, could_be_name)}"
     :said_twice => "Pardon me, but I already have a {word} from you. Would you keep just one?"
     :missing_number => "Pardon me, but {word} is expecting a number. Would you put one after it?"
     :not_a_number => "Forgive me, but I can't read {word} as a number. 40 or 12.5 would do nicely."

@@ -34,7 +34,7 @@ test "a note doesn't pass on control characters" {
 expect note_on("").starts_with("owl.train:1:1: ")
 expect remark_on("Engine").ends_with("Might you have meant \"engine\"?")
 expect remark_on("engine\nmail lnog 5").ends_with("Might you have meant \"long\"?")
-expect remark_on("engine colour 5").ends_with("May I offer you one of these: long, size?")
+expect remark_on("engine colour 5").ends_with("one of these: long, size?{on_quotes}")
 expect remark_on("train Night Owl").ends_with("travels in double quotes.")
 expect remark_on("engine\nvia A\nvia B").contains("after 1 country, before \"B\"")
 

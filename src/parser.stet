@@ -9,7 +9,7 @@ pub data Mistake { word: Word, problem: Problem }
 
 pub type Problem =
   | unknown_line(choices: List<Text>)
-  | unknown_setting(owner: Text, choices: List<Text>)
+  | unknown_setting(owner: Text, choices: List<Text>, could_be_name: Bool)
   | said_twice
   | missing_number
   | not_a_number
@@ -80,7 +80,13 @@ fn read_number(word: Word, setting: Setting) -> F64 {
   value
 }
 
-fn read_settings(owner: Word, words: [Word], allowed: [Setting]) -> List<Given> {
+// With `could_start_with_name`, the first word stands where a name's quotes may have been left off.
+fn read_settings(
+  owner: Word,
+  words: [Word],
+  allowed: [Setting],
+  could_start_with_name: Bool,
+) -> List<Given> {
   claim if fails Mistake(found) { words.has(found.word) and found.problem != :too_long }
   claim if succeeds {
     every each in result { words.has(each.word) }
@@ -96,8 +102,11 @@ fn read_settings(owner: Word, words: [Word], allowed: [Setting]) -> List<Given> 
     invariant every setting: Setting { is_read(given, texts_of(words)[..at], setting) }
 
     word = words[at]
-    setting = allowed.first_where(each => each.name == word.text)
-      else fail mistake(word, :unknown_setting(owner.text, allowed.map(each => "{each.name}")))
+    setting = allowed.first_where(each => each.name == word.text) else {
+      choices = allowed.map(each => "{each.name}")
+      fail mistake(word, :unknown_setting(owner.text, choices, could_start_with_name and at == 0))
+    }
+
     if value_of(given, setting) is not none { fail mistake(word, :said_twice) }
     if setting == :mirrors {
       given.push(Given { setting, word, value: 0 })
@@ -149,7 +158,7 @@ fn read_stop(via: Word, words: [Word]) -> Stop {
   name_word = words.first() else fail mistake(via, :missing_name)
   if customs.any(custom => custom.name == name_word.text) { fail mistake(via, :missing_name) }
   name = read_name(name_word)
-  given = read_settings(via, words[1..], customs)
+  given = read_settings(via, words[1..], customs, not name_word.is_quoted())
   shrinking = 1 - (value_of(given, :shrinks) else 0) / 100
   growing = 1 + (value_of(given, :grows) else 0) / 100
   country = Country {
@@ -171,7 +180,7 @@ fn read_carriage(stock: Stock, head: Word, words: [Word]) -> Carriage {
   is_named = words.first() is some(first) and first.is_quoted()
   name: Text? = if is_named { read_name(words[0]) } else { none }
   allowed = if stock == :engine { engine_settings[..] } else { carriage_settings[..] }
-  given = read_settings(head, if is_named { words[1..] } else { words }, allowed)
+  given = read_settings(head, if is_named { words[1..] } else { words }, allowed, not is_named)
 
   // Each value is the number that follows its setting's name.
   spec settings = if is_named { texts_of(words)[1..] } else { texts_of(words) }
@@ -196,7 +205,7 @@ fn read_carriage(stock: Stock, head: Word, words: [Word]) -> Carriage {
 fn read_departure(head: Word, words: [Word]) -> Departure {
   claim if succeeds { describes_departure(texts_of(words), result) }
 
-  given = read_settings(head, words, departure_settings)
+  given = read_settings(head, words, departure_settings, could_start_with_name: false)
   usual = Departure {}
   Departure {
     x: value_of(given, :x) else usual.x,
@@ -208,7 +217,7 @@ fn read_departure(head: Word, words: [Word]) -> Departure {
 
 fn read_title(head: Word, words: [Word]) -> Text {
   title = read_name(words.first() else fail mistake(head, :missing_name))
-  if words.get(1) is some(extra) { fail mistake(extra, :unknown_setting(head.text, [])) }
+  if words.get(1) is some(extra) { fail mistake(extra, :unknown_setting(head.text, [], false)) }
   title
 }
 

@@ -46,8 +46,8 @@ fn is_blamed(marked: Str, problem: Problem) -> Bool {
   blame(marked.replace("[", "").replace("]", "")) == ("{marked}", problem)
 }
 
-expect is_blamed("engine [bend] 5", :unknown_setting("engine", ["long", "size"]))
-expect is_blamed("train Night [Owl]", :unknown_setting("train", []))
+expect is_blamed("engine [bend] 5", :unknown_setting("engine", ["long", "size"], true))
+expect is_blamed("train Night [Owl]", :unknown_setting("train", [], false))
 expect is_blamed("engine long 1 [long] 2", :said_twice)
 expect is_blamed("train A\n[train] B", :said_twice)
 expect is_blamed("from\n[from]", :said_twice)
