@@ -187,3 +187,36 @@ test "the dots can be seen: round, over the paper, and between the headline and 
   expect below.starts_with("\n<g transform='translate(0 {156 + 900})'>")
   expect below.contains(">Departs 21:00. The engine reaches the coast alone at 06:00.</text>")
 }
+
+// Hundredths of an em, measured in Liberation Serif and rounded up. Times New Roman's are the same.
+const type_widths: List<(Int, Text)> = [
+  (25, "' .,"),
+  (35, "I-frijlt"),
+  (45, "Js“”acez"),
+  (50, "07bdghknopquvxy"),
+  (65, "FPSELTZ"),
+  (70, "BCR"),
+  (75, "ADGHKNOQUVXYÖΩw"),
+  (90, "MÆm"),
+  (95, "W"),
+  (105, "ЩЮ"),
+]
+
+// How wide each text that has these attributes is set, with a twentieth more for a wider font.
+fn widths_at(page: Str, attributes: Str) -> List<F64> {
+  between(page, "<text {attributes} font-size='", "</text>").map(element => {
+    size = element.cut('\'').0.to_float() else panic("it's a number")
+    text = element.cut('>').1 else panic("the tag ends")
+    hundredths = text.replace("&#39;", "'").char_list().sum(letter => {
+      type_widths.first_where(row => row.1.chars.has(letter))?.0 else panic("it was measured")
+    })
+
+    1.05 * size * F64(hundredths) / 100
+  })
+}
+
+test "a country's name in capitals stops short of the end of its column's rule" {
+  page = picture("engine\nvia \"MECKLENBURG-VORPOMMERN\"")
+  [width] = widths_at(page, "x='426'") else panic("the table has one row")
+  expect page.contains("<path d='M0 8h576'") and 426 + width <= 576
+}
