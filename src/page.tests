@@ -1,7 +1,7 @@
 // These tests read the dots back out of the finished SVG.
 import time
 import ./parser
-import ./programs { Cars, Lands }
+import ./programs { Car, Cars, Lands }
 import ./travel
 
 data Printed { place: Text, ink: Text, width: F64 }
@@ -219,4 +219,48 @@ test "a country's name in capitals stops short of the end of its column's rule" 
   page = picture("engine\nvia \"MECKLENBURG-VORPOMMERN\"")
   [width] = widths_at(page, "x='426'") else panic("the table has one row")
   expect page.contains("<path d='M0 8h576'") and 426 + width <= 576
+}
+
+type Letters = List<u8> where it.size <= 12
+
+// A few letters are repeated, so that some names have only the widest.
+test "a name in capitals stays in its place, however long it is" (
+  letters: Letters,
+  copies: u8,
+  car: Car,
+) {
+  alphabet = "WMЮЩÆÖΩABCDEFGHIJKLNOPQRSTUVXYZ -.'07".char_list()
+  drawn = letters.map(letter => "{alphabet[Int(letter) % alphabet.size]}").join("")
+  name = "W" + drawn.repeat(Int(copies))
+  carriages = Car { ..car, is_named: true }.line(name).repeat(3)
+  page = picture("from scale 0\nengine \"{name}\"\n{carriages}{"via \"{name}\"\n".repeat(4)}")
+  carriages_widths = widths_at(page, "x='88'")
+  countries_widths = widths_at(page, "x='426'")
+  expect carriages_widths.size == 4 and carriages_widths.all(width => 88 + width < 280)
+  expect countries_widths.size == 4 and countries_widths.all(width => 426 + width <= 576)
+
+  // The line under the headline names the countries too.
+  [summary] = widths_at(page, "x='600' y='135'") else panic("the page has one summary")
+  expect summary <= 1200
+}
+
+test "a name in capitals is no smaller than caution needs" {
+  expect picture("engine\nvia BOHEMIA").contains("font-size='16.0'>BOHEMIA<")
+  name = each("MECKLENBURG-VORPOMMERN", "UPPER MORAVIA", "W".repeat(100))
+  expect widths_at(picture("engine\nvia \"{name}\""), "x='426'")[0] > 90
+}
+
+const journeys = embed "../journeys/"
+
+test "the included journeys' timetables are in full-size type, but for one long name" {
+  var smaller = List<Text>()
+  for (_, source) in journeys {
+    table = picture(source.utf8_lossy()).cut_text("TIMETABLE").1 else panic("the page has one")
+    for x in [88, 426] {
+      names = between(table, "<text x='{x}' font-size='", "</text>")
+      smaller.append(names.filter(name => not name.starts_with("16.0'")))
+    }
+  }
+
+  expect smaller == ["14.5'>Coal wagon “Matterhorn”"]
 }
