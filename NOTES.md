@@ -10,9 +10,6 @@
   that was drawn before it. The sheet is fixed, and the journey says where on it to start.
 - **Should a program's text have a greatest size?** It has none, and is read whole before any note is
   written. Ten million lines of `mail` get their note in 400 MB, but input that never ends gets none.
-- **Should every figure show, however small or pale?** Lines and discs do, as below. Specks, leaves,
-  stars and peaks can shrink away, and an `ink` below 4 may print nothing, with no word from the
-  conductor. Each could keep one faint dot instead.
 
 ## Rules that must always hold
 1. Every journey ends, however it's written.
@@ -41,7 +38,8 @@
   that may be the engine's own. It goes to standard error, ahead of any advice on fitting.
 - The advice on fitting goes by a box around each figure, so it can come when all the ink is on the
   sheet, as when leaves point away from a nearby edge.
-- A long name is set in smaller type to fit its place, however small that makes it.
+- A long name is set in smaller type to fit its place, however small that makes it. In the timetable
+  and the line under the headline, a capital counts as two letters, unless a small letter follows it.
 - Every train leaves at 21:00 and arrives at 06:00, with equal time in each country. The ink warms
   from blue-black to red over the night.
 - A carriage spends the night in the country of its last move.
@@ -50,7 +48,7 @@
 - A train whose customs grow it more than 10^100 times, over any stretch of the night, is a mistake,
   even if it shrank first. Its numbers couldn't be relied on.
 - Lines and discs never get too thin for the dots to show, however far the train shrinks. That takes
-  in rings and stems.
+  in rings and stems. Specks, leaves, stars, peaks and inks below 4 may fade to nothing, without a word.
 - A name can't be blank, or hold control characters or bytes that aren't UTF-8.
 - `--out` never saves over the journey. If that came from standard input, any file with exactly the
   same bytes is taken to be it.

@@ -22,11 +22,36 @@ pub fn ink(dawn: Int) -> Text {
   color
 }
 
+// Leaves out a capital that has a small letter after it, which the usual width allows for.
+fn capital_count(text: Str) -> Int {
+  letters = text.char_list()
+  var count = 0
+  for at, letter in letters {
+    is_initial = letters.get(at + 1) is some(next) and unicode.is_lower(next)
+    if unicode.is_upper(letter) and not is_initial { count += 1 }
+  }
+
+  count
+}
+
 // The type size, up to `largest`, at which a text fits in `width`. Names can be of any length.
-pub fn fitting_size(text: Str, width: Int, largest: Int, letter_width: F64 = 0.55) -> Text {
+// The letters' widths are in ems. Fonts differ, so a capital's is more than even a W needs.
+pub fn fitting_size(
+  text: Str,
+  width: Int,
+  largest: Int,
+  letter_width: F64 = 0.55,
+  capital_width: F64 = 1.1,
+) -> Text {
   letters = F64(max(unicode.display_width(text), 1))
-  min(F64(largest), F64(width) / (letter_width * letters)).to_fixed(1)
+  extra = (capital_width - letter_width) * F64(capital_count(text))
+  size = min(F64(largest), F64(width) / (letter_width * letters + extra))
+
+  // In very small type, rounding up would use all the room that the capitals were given.
+  (if extra > 0 { (size * 10).floor() / 10 } else { size }).to_fixed(1)
 }
 
 expect ink(0) == black and ink(100) == "#d6421c"
 expect fitting_size("Owl", 200, 16) == "16.0" and fitting_size("o".repeat(40), 220, 16) == "10.0"
+expect fitting_size("Ö".repeat(20), 225, 16) == "10.2"
+expect fitting_size("Öl".repeat(20), 220, 16) == "10.0"
