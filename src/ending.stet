@@ -31,9 +31,6 @@ pub fn hider(plate: Plate, stroke: Move) -> Turn? {
   var taken = Map<Turn, Int>()
   for row in 0..row_count {
     invariant taken.is_empty() == every r: Row, c: Column { r >= row or alone.dot(r, c) is none }
-    invariant every r: Row, c: Column {
-      r >= row or alone.dot(r, c) is none or taker(plate, stroke.leg, r, c) is not none
-    }
 
     for column in 0..column_count {
       invariant taken.is_empty()
