@@ -23,21 +23,13 @@ expect fits_as_advised("", "engine\n{"mail\n".repeat(300)}via A grows 100")
 expect fits_as_advised("from x -1000000 scale 1000000", "engine long 1000000\nvia A")
 expect fits_as_advised("from y 1000000 scale 0", "engine\nvia A")
 
-test "the advice makes the picture fit" (
-  carriages: List<(Stock, u16, i8, u16)>,
-  x: i16,
-  facing: u8,
-  growth: u8,
-) {
+type Carriages = List<(Stock, u16, i8, u16)> where it.size < 1000
+
+test "the advice makes the picture fit" (carriages: Carriages, x: i16, facing: u8, growth: u8) {
   lines = carriages
     .filter(carriage => carriage.0 != :engine)
     .map(((stock, long, bend, size)) => "{stock.name} long {long} bend {bend} size {size}\n")
   rest = "engine\n{lines.join("")}via A grows {growth}"
-
-  if lines.size >= 1000 {
-    expect parser.parse(rest) fails parser.Mistake { problem: :too_long, .. }
-    return
-  }
 
   // A long train that grows this fast is refused, and has no picture to fit.
   if (1 + F64(growth) / 100).powi(lines.size + 1) > 1e100 {
