@@ -8,8 +8,6 @@
   stays that way. Shells and ferns come from that.
 - **May the picture be scaled to fit the page?** No. Changing a late carriage would then move all
   that was drawn before it. The sheet is fixed, and the journey says where on it to start.
-- **Should a program's text have a greatest size?** It has none, and is read whole before any note is
-  written. Ten million lines of `mail` get their note in 400 MB, but input that never ends gets none.
 
 ## Rules that must always hold
 1. Every journey ends, however it's written.
@@ -23,8 +21,13 @@
 8. A train of 1,000 vehicles runs, counting the engine, and a longer one gets a note and never a crash.
 9. The conductor calls the last stroke hidden exactly when it is: when it would print at least one dot
    on a bare sheet, and earlier moves have taken every one of those dots.
+10. Looking never changes the drawing: each dot in any view has the place and size that it has in the
+    finished picture, and its ink too unless it's grey.
+11. The log's total is exactly the number of dots that aren't grey in the picture with the same options.
+12. The log and the conductor agree on whether the last stroke is hidden, and behind which move.
 
 ## Other rules
+- A program's text has no greatest size, as the owner decided. It's read whole before any note is written.
 - Only a program's first mistake is reported, and then nothing is printed or saved. A route that's
   too long or overgrown is judged against the whole train as written, and only comes before the note on
   the 1,001st vehicle if it's blamed on an earlier line.
@@ -50,5 +53,14 @@
 - Lines and discs never get too thin for the dots to show, however far the train shrinks. That takes
   in rings and stems. Specks, leaves, stars, peaks and inks below 4 may fade to nothing, without a word.
 - A name can't be blank, or hold control characters or bytes that aren't UTF-8.
-- `--out` never saves over the journey. If that came from standard input, any file with exactly the
-  same bytes is taken to be it.
+- `--out` never saves a picture or a log over the journey. If that came from standard input, any file
+  with exactly the same bytes is taken to be it.
+- A time has two digits on each side of its colon, and midnight is 00:00, so `1:30` and `24:00` are
+  refused. If `--until` is repeated, only the last is read.
+- The timetable's times are rounded down to the minute, and `--until` goes by those. In a train of over
+  540 vehicles, countries can share a time, and are then kept or left out together.
+- `--follow 03` is No. 3. A carriage whose name is all digits can only be followed by its number. A name
+  is given without its quotes, and may begin with a dash. "Sleeper" and the like aren't names.
+- Grey dots lie beneath all the inked ones. A followed carriage's row is marked even if it's still to come.
+- Of several troubles, just the first is reported, in this order: a bad time, a journey that can't be
+  read or would be saved over, a mistake in it, and the first `--follow` that picks no carriage.
