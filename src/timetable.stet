@@ -1,22 +1,11 @@
 // Where each carriage spent the night, and the table that shows it.
 import markup
+import ./clock { Minutes, night_minutes }
 import ./halftone { Plate, sheet_width }
 import ./journey { Carriage, Journey }
 import ./layers
 import ./newsprint { black, fitting_size }
 import ./travel
-
-// Every train leaves at 21:00 and reaches the coast at 06:00, however many countries lie between.
-const departure_minute = 21 * 60
-const night_minutes = 9 * 60
-
-// The time since the train left.
-type Minutes = Int where 0 <= it <= night_minutes
-
-fn clock(minutes_out: Minutes) -> Text {
-  minute = (departure_minute + minutes_out) % (24 * 60)
-  "{(minute / 60).zero_pad(2)}:{(minute % 60).zero_pad(2)}"
-}
 
 fn label(carriage: Carriage) -> Text {
   title = carriage.act.stock.title
@@ -75,7 +64,7 @@ pub fn entries(journey: Journey) -> List<Entry> {
     Entry {
       leg,
       position,
-      minutes_out: night_minutes * (leg + 1) / legs,
+      minutes_out: clock.time_of(leg, legs),
       label: label(journey.train[position]),
       ink: newsprint.ink(halftone.dawn(leg, legs)),
       country: journey.country(leg).name,
@@ -122,7 +111,7 @@ fn row(entry: Entry, legs: Size, x: Int, y: Int) -> Html {
 
   """
     <g transform='translate({x} {y})'>
-    <text font-weight='bold'>{clock(entry.minutes_out)}</text>
+    <text font-weight='bold'>{clock.text(entry.minutes_out)}</text>
     <text x='{carriage_x - 10}' text-anchor='end'>{entry.position + 1}</text>
     <text x='{carriage_x}' font-size='{fitting_size(entry.label, ride_x - carriage_x - 8, 16)}'>{entry.label}</text>
     {ride(entry, legs)}
@@ -159,7 +148,7 @@ pub fn svg(journey: Journey) -> Html {
 
   """
     <text y='38' font-size='20' font-weight='bold' letter-spacing='3'>TIMETABLE</text>
-    <text x='{sheet_width}' y='38' text-anchor='end' font-size='16' font-style='italic'>Departs {clock(0)}. The engine reaches the coast alone at {clock(night_minutes)}.</text>
+    <text x='{sheet_width}' y='38' text-anchor='end' font-size='16' font-style='italic'>Departs {clock.text(0)}. The engine reaches the coast alone at {clock.text(night_minutes)}.</text>
     <g font-size='16'>
     {parts}</g>
     """
