@@ -6,38 +6,40 @@ import ./journey { Journey }
 import ./newsprint
 import ./parser
 import ./travel
+import ./view { View }
 
 pub data Layer { leg: Size, ink: Text, radius: Radius, places: List<(Int, Int)> }
 
-// The country and the radius of the dot that's here, if there's one.
-spec fn kind_at(plate: Plate, legs: Size, row: Row, column: Column) -> (Size, Radius)? {
+// The country and the radius of the dot that's here, if the view has one.
+spec fn kind_at(plate: Plate, legs: Size, view: View, row: Row, column: Column) -> (Size, Radius)? {
   dot = try plate.dot(row, column)
-  if dot.leg >= legs { return none }
+  if dot.leg >= legs or not view.has_reached(dot.leg, legs) { return none }
   (dot.leg, dot_radius(dot.tone, dot.leg, legs))
 }
 
-fn places_by_kind(plate: Plate, legs: Size) -> Map<(Size, Radius), List<(Int, Int)>> {
+fn places_by_kind(plate: Plate, legs: Size, view: View) -> Map<(Size, Radius), List<(Int, Int)>> {
   proved require plate.is_within(legs)
   claim every kind, _ in result { kind.0 < legs }
   claim every row: Row, column: Column, kind: (Size, Radius) {
     (result.get(kind) is some(places) and places.has(center(row, column)))
-      == (kind_at(plate, legs, row, column) == kind)
+      == (kind_at(plate, legs, view, row, column) == kind)
   }
 
   var found = Map<(Size, Radius), List<(Int, Int)>>()
   for row in 0..row_count {
     invariant every r: Row, c: Column, kind: (Size, Radius) {
       (found.get(kind) is some(places) and places.has(center(r, c)))
-        == (r < row and kind_at(plate, legs, r, c) == kind)
+        == (r < row and kind_at(plate, legs, view, r, c) == kind)
     }
 
     for column in 0..column_count {
       invariant every r: Row, c: Column, kind: (Size, Radius) {
         (found.get(kind) is some(places) and places.has(center(r, c)))
-          == ((r < row or (r == row and c < column)) and kind_at(plate, legs, r, c) == kind)
+          == ((r < row or (r == row and c < column)) and kind_at(plate, legs, view, r, c) == kind)
       }
 
       dot = plate.dot(row, column) else continue
+      if not view.has_reached(dot.leg, legs) { continue }
       kind = (dot.leg, dot_radius(dot.tone, dot.leg, legs))
       found.get_or_insert(kind, []).push(center(row, column))
     }
@@ -47,7 +49,7 @@ fn places_by_kind(plate: Plate, legs: Size) -> Map<(Size, Radius), List<(Int, In
 }
 
 // The layers from the bottom up.
-pub fn of(plate: Plate, legs: Size) -> List<Layer> {
+pub fn of(plate: Plate, legs: Size, view: View = View {}) -> List<Layer> {
   proved require plate.is_within(legs)
 
   // The largest dots overlap, so a later country's ink has to lie beneath an earlier one's.
@@ -56,9 +58,9 @@ pub fn of(plate: Plate, legs: Size) -> List<Layer> {
     layer.leg < legs and layer.ink == newsprint.ink(dawn(layer.leg, legs))
   }
 
-  // Each dot is painted, and only ever in its own country's ink and at its own size.
+  // Each dot so far is painted, and only ever in its own country's ink and at its own size.
   claim every row: Row, column: Column {
-    if plate.dot(row, column) is not none {
+    if plate.dot(row, column) is some(dot) and view.has_reached(dot.leg, legs) {
       any layer in result { layer.places.has(center(row, column)) }
     }
   }
@@ -66,12 +68,12 @@ pub fn of(plate: Plate, legs: Size) -> List<Layer> {
   claim every row: Row, column: Column {
     every layer in result {
       if layer.places.has(center(row, column)) {
-        kind_at(plate, legs, row, column) == (layer.leg, layer.radius)
+        kind_at(plate, legs, view, row, column) == (layer.leg, layer.radius)
       }
     }
   }
 
-  places = places_by_kind(plate, legs)
+  places = places_by_kind(plate, legs, view)
   places.keys().sorted().reversed().map(((leg, radius)) => Layer {
     leg,
     ink: newsprint.ink(dawn(leg, legs)),

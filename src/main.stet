@@ -1,8 +1,10 @@
-// carriage [JOURNEY] [-o FILE]
+// carriage [JOURNEY] [-o FILE] [--until HH:MM]
 must only panic explicitly
 
 import cli
 import io
+import system
+import ./clock
 import ./conductor
 import ./ending
 import ./framing
@@ -10,14 +12,18 @@ import ./halftone
 import ./page
 import ./parser
 import ./travel
+import ./view { View }
 
 // Runs a night train through its countries, and draws the journey as an SVG.
 data Options {
   journey: cli.FileOrDash?,  // the program to run (default: standard input)
   out: cli.File?,            // save the picture here instead of printing it
+  until: cli.AnyText?,       // show the night so far, up to a time from 21:00 to 06:00
 }
 
-Options is cli.Cli { journey as "JOURNEY", out as "-o --out FILE" }
+Options is cli.Cli {
+  journey as "JOURNEY", out as "-o --out FILE", until as "--until HH:MM"
+}
 
 const mistake_code: u8 = 1
 const trouble_code: u8 = 2
@@ -29,6 +35,11 @@ fn would_overwrite(out: Path, input: Path?, written: [u8]) -> Bool {
   found.kind == :file and 0 < found.size == written.size and io.read(out) == written
 }
 
+// A LogLine would leave a plain word unquoted, and escape what a carriage's name may well hold.
+fn quoted(typed: cli.AnyText) -> LogLine { system.unquoted_line("\"{typed.text()}\"") }
+
+fn refuse(reason: LogLine) -> u8 { cli.report(cli.invalid("carriage", reason)) }
+
 fn run(options: Options) -> u8 {
   // A program with a mistake gets its note, and nothing is printed or saved.
   claim before io.save_or_print(_, _) { parser.parse returned _ }
@@ -37,11 +48,18 @@ fn run(options: Options) -> u8 {
   claim after parser.parse(_) failed _ { conductor.note called and io.print_error called }
   claim if parser.parse failed { succeeds and result == mistake_code }
 
+  until = match options.until {
+    some(time) => clock.parse(time.text()) else return refuse(
+      "--until takes a time from 21:00 to 06:00, as HH:MM, and not {quoted(time)}"
+    )
+    none => clock.night_minutes
+  }
+
   input = options.journey?.path()
   out = options.out?.path()
   written = io.reader_or_stdin(input).read_all()
   if out is some(path) and would_overwrite(path, input, written) {
-    return cli.report(cli.invalid("carriage", "--out would overwrite the journey"))
+    return refuse("--out would overwrite the journey")
   }
 
   source = written.utf8_lossy().trim_prefix("\u{feff}")
@@ -53,7 +71,7 @@ fn run(options: Options) -> u8 {
 
   moves = travel.moves(journey)
   plate = halftone.print(moves)
-  svg = page.svg(journey, plate)
+  svg = page.svg(journey, plate, View { until })
   io.save_or_print(out, add => add(svg))
   if ending.hider(plate, moves[moves.size - 1]) is some(turn) {
     io.print_error(conductor.hidden_ending(journey, turn))

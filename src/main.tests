@@ -225,6 +225,26 @@ test "whatever fails, the saved picture is the old one or the new one" with scen
   })
 }
 
+test "--until draws the night so far, which by 06:00 is the ordinary picture" with scenarios {
+  journey = parser.parse(owl)
+  so_far = page.svg(journey, halftone.print(travel.moves(journey)), View { until: 270 })
+  with_tool(() => {
+    expect run_command("owl.train --until 01:30") == CommandResult { stdout: so_far }
+    expect run_command("owl.train --until 06:00") == run_command("owl.train")
+    expect run_command("owl.train").stdout != so_far
+  })
+}
+
+test "a time that's badly written or outside the night is quoted, and nothing is made"
+    with scenarios {
+  time = each("06:01", "20:59", "24:00", "1:30", "-1:30", "dawn", "")
+  with_tool(() => {
+    result = run_command("owl.train --until '{time}' {each("", "-o old.svg")}")
+    expect result.exit_code == 2 and result.stdout == "" and read_file("old.svg") == "old"
+    expect result.stderr.contains("as HH:MM, and not \"{time}\"")
+  })
+}
+
 const journeys = embed "../journeys/"
 
 fn last_stroke_dots(source: Str) -> Int {

@@ -6,6 +6,7 @@ import ./journey { Journey }
 import ./layers { Layer }
 import ./newsprint { black, fitting_size, paper }
 import ./timetable
+import ./view { View }
 
 const margin = 48
 const picture_top = 156
@@ -38,11 +39,11 @@ fn headline(journey: Journey) -> Html {
     """
 }
 
-pub fn svg(journey: Journey, plate: Plate) -> Text {
+pub fn svg(journey: Journey, plate: Plate, view: View = View {}) -> Text {
   proved require plate.is_within(journey.train.size)
   claim terminates
 
-  dots = layers.of(plate, journey.train.size).map(path)
+  dots = layers.of(plate, journey.train.size, view).map(path)
   width = sheet_width + 2 * margin
   timetable_top = picture_top + sheet_height
   height = timetable_top + timetable.height(journey) + margin
@@ -56,7 +57,7 @@ pub fn svg(journey: Journey, plate: Plate) -> Text {
     {dots}<rect width='{sheet_width}' height='{sheet_height}' stroke='{black}'/>
     </g>
     <g transform='translate(0 {timetable_top})'>
-    {timetable.svg(journey)}
+    {timetable.svg(journey, view)}
     </g>
     </g>
     </svg>

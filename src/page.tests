@@ -1,19 +1,20 @@
 // These tests read the dots back out of the finished SVG.
 import time
+import ./clock { Minutes }
 import ./parser
 import ./programs { Car, Cars, Lands }
 import ./travel
 
 data Printed { place: Text, ink: Text, width: F64 }
 
-fn picture(source: Str) -> Text {
+fn picture(source: Str, view: View = View {}) -> Text {
   journey = parser.parse(source)
-  svg(journey, halftone.print(travel.moves(journey)))
+  svg(journey, halftone.print(travel.moves(journey)), view)
 }
 
-fn printed_dots(source: Str) -> List<Printed> {
+fn printed_dots(source: Str, view: View = View {}) -> List<Printed> {
   var found = List<Printed>()
-  page = picture(source)
+  page = picture(source, view)
   for line in page.lines().filter(line => line.starts_with("<path stroke=")) {
     [_, ink, _, width, _, places, _] = line.split('\'').list() else panic("it's a path of dots")
     for place in places.split('M').filter(place => not place.is_empty()) {
@@ -172,6 +173,44 @@ test "a row's ink is that of the dots in its country, and of no other's" {
     ink = dots["{48 * (leg + 1)} 450h0"]
     expect row.inks == [ink, ink]
   }
+}
+
+// Puts the small hours after the evening.
+fn night_order(time: Str) -> (Bool, Text) { (time < "12:00", time) }
+
+// In so short a train, each country has an ink of its own.
+test "the night so far has the finished picture's dots of each country whose time has come" (
+  cars: Cars,
+  lands: Lands,
+  until: Minutes,
+) {
+  source = "engine\n{programs.train(cars)}{programs.route(lands.first_items(cars.size + 1))}"
+  rows = listed_rows(picture(source))
+  reached = rows.filter(row => night_order(row.cells[0]) <= night_order(clock.text(until)))
+  inks = reached.map(row => row.inks[0])
+  expect printed_dots(source, View { until })
+    == printed_dots(source).filter(dot => inks.has(dot.ink))
+}
+
+test "the timetable keeps every row, and those still to come are all in grey" {
+  source = "engine\nsleeper\ndining\nvia A"
+  (until, reached) = each((0, 0), (179, 0), (180, 1), (359, 1), (360, 2), (539, 2), (540, 3))
+  page = picture(source, View { until })
+  grey = newsprint.grey
+  rows = listed_rows(picture(source))
+  to_come = rows[reached..].map(row => Listed { ..row, inks: [grey, grey, grey] })
+  expect listed_rows(page) == rows[..reached] + to_come
+  for row in to_come {
+    expect page.contains("translate({row.x} {row.y})' fill='{grey}'>")
+  }
+}
+
+test "countries that share a time in the timetable are reached together" {
+  source = "from scale 0\nengine\n{"mail ink 0\n".repeat(599)}via A"
+  (until, time, reached) = each((0, "21:00", 1), (8, "21:08", 9), (9, "21:09", 11))
+  rows = listed_rows(picture(source, View { until }))
+  expect rows.find_where(row => row.inks[0] == newsprint.grey) == reached
+  expect rows[reached - 1].cells[0] == time and rows[reached].cells[0] != time
 }
 
 // Without round ends, a line of no length draws nothing.

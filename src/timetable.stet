@@ -4,8 +4,9 @@ import ./clock { Minutes, night_minutes }
 import ./halftone { Plate, sheet_width }
 import ./journey { Carriage, Journey }
 import ./layers
-import ./newsprint { black, fitting_size }
+import ./newsprint { black, fitting_size, grey }
 import ./travel
+import ./view { View }
 
 fn label(carriage: Carriage) -> Text {
   title = carriage.act.stock.title
@@ -93,8 +94,8 @@ const ride_x = 280
 const ride_width = 130
 const country_x = 426
 
-// A dotted line as long as the carriage's ride, ending in the carriage, in its last country's ink.
-fn ride(entry: Entry, legs: Size) -> Html {
+// A dotted line as long as the carriage's ride, ending in the carriage.
+fn ride(entry: Entry, legs: Size, ink: Str) -> Html {
   require entry.leg < legs
 
   length = (ride_width - 20) * (entry.leg + 1) / legs
@@ -102,23 +103,27 @@ fn ride(entry: Entry, legs: Size) -> Html {
   outline = "M{ride_x + length} -3{body}"
   wheels = "M{ride_x + length + 4} -1h0m10 0h0"
   """
-    <g stroke='{entry.ink}' stroke-linecap='round'><path d='M{ride_x} -1h{length}' stroke-width='2' stroke-dasharray='0 5'/><path d='{outline}' fill='{entry.ink}'/><path d='{wheels}' stroke-width='4'/></g>
+    <g stroke='{ink}' stroke-linecap='round'><path d='M{ride_x} -1h{length}' stroke-width='2' stroke-dasharray='0 5'/><path d='{outline}' fill='{ink}'/><path d='{wheels}' stroke-width='4'/></g>
     """
 }
 
-fn row(entry: Entry, legs: Size, x: Int, y: Int) -> Html {
+fn row(entry: Entry, legs: Size, view: View, x: Int, y: Int) -> Html {
   require entry.leg < legs
 
-  """
-    <g transform='translate({x} {y})'>
+  is_to_come = not view.has_reached(entry.leg, legs)
+  cells: Html = """
     <text font-weight='bold'>{clock.text(entry.minutes_out)}</text>
     <text x='{carriage_x - 10}' text-anchor='end'>{entry.position + 1}</text>
     <text x='{carriage_x}' font-size='{fitting_size(entry.label, ride_x - carriage_x - 8, 16)}'>{entry.label}</text>
-    {ride(entry, legs)}
+    {ride(entry, legs, if is_to_come { grey } else { entry.ink })}
     <text x='{country_x}' font-size='{fitting_size(entry.country, column_width - country_x, 16)}'>{entry.country}</text>
-    </g>
-
     """
+
+  if is_to_come {
+    "<g transform='translate({x} {y})' fill='{grey}'>\n{cells}\n</g>\n"
+  } else {
+    "<g transform='translate({x} {y})'>\n{cells}\n</g>\n"
+  }
 }
 
 fn column_heading(x: Int) -> Html {
@@ -136,14 +141,14 @@ fn rows_per_column(journey: Journey) -> Int { journey.train.size.ceil_div(2) }
 pub fn height(journey: Journey) -> Int { heading_height + row_height * rows_per_column(journey) }
 
 // The table in two columns, as wide as the picture, with its top left corner at the origin.
-pub fn svg(journey: Journey) -> Html {
+pub fn svg(journey: Journey, view: View = View {}) -> Html {
   per_column = rows_per_column(journey)
   var parts = List<Html>()
   for at, entry in entries(journey) {
     x = at / per_column * (column_width + gutter)
     if at % per_column == 0 { parts.push(column_heading(x)) }
     y = heading_height + row_height * (at % per_column + 1) - 4
-    parts.push(row(entry, journey.train.size, x, y))
+    parts.push(row(entry, journey.train.size, view, x, y))
   }
 
   """
