@@ -1,4 +1,5 @@
-// Sorts a plate's dots into the layers that the page paints: one for each size in each country.
+// Sorts a plate's dots into the layers that the page paints: one for each size in each country,
+// and another for those of them that are grey.
 import ./halftone {
   Column, Plate, Radius, Row, Tone, center, column_count, dawn, dot_radius, row_count,
 }
@@ -8,39 +9,42 @@ import ./parser
 import ./travel
 import ./view { View }
 
-pub data Layer { leg: Size, ink: Text, radius: Radius, places: List<(Int, Int)> }
+pub data Layer { is_grey: Bool, leg: Size, ink: Text, radius: Radius, places: List<(Int, Int)> }
 
-// The country and the radius of the dot that's here, if the view has one.
-spec fn kind_at(plate: Plate, legs: Size, view: View, row: Row, column: Column) -> (Size, Radius)? {
+// Whether a dot is grey, its country and its radius. Kinds that sort first are painted on top.
+type Kind = (Bool, Size, Radius)
+
+// The kind of the dot that's here, if the view has one.
+spec fn kind_at(plate: Plate, legs: Size, view: View, row: Row, column: Column) -> Kind? {
   dot = try plate.dot(row, column)
   if dot.leg >= legs or not view.has_reached(dot.leg, legs) { return none }
-  (dot.leg, dot_radius(dot.tone, dot.leg, legs))
+  (view.greys(dot.position), dot.leg, dot_radius(dot.tone, dot.leg, legs))
 }
 
-fn places_by_kind(plate: Plate, legs: Size, view: View) -> Map<(Size, Radius), List<(Int, Int)>> {
+fn places_by_kind(plate: Plate, legs: Size, view: View) -> Map<Kind, List<(Int, Int)>> {
   proved require plate.is_within(legs)
-  claim every kind, _ in result { kind.0 < legs }
-  claim every row: Row, column: Column, kind: (Size, Radius) {
+  claim every kind, _ in result { kind.1 < legs }
+  claim every row: Row, column: Column, kind: Kind {
     (result.get(kind) is some(places) and places.has(center(row, column)))
       == (kind_at(plate, legs, view, row, column) == kind)
   }
 
-  var found = Map<(Size, Radius), List<(Int, Int)>>()
+  var found = Map<Kind, List<(Int, Int)>>()
   for row in 0..row_count {
-    invariant every r: Row, c: Column, kind: (Size, Radius) {
+    invariant every r: Row, c: Column, kind: Kind {
       (found.get(kind) is some(places) and places.has(center(r, c)))
         == (r < row and kind_at(plate, legs, view, r, c) == kind)
     }
 
     for column in 0..column_count {
-      invariant every r: Row, c: Column, kind: (Size, Radius) {
+      invariant every r: Row, c: Column, kind: Kind {
         (found.get(kind) is some(places) and places.has(center(r, c)))
           == ((r < row or (r == row and c < column)) and kind_at(plate, legs, view, r, c) == kind)
       }
 
       dot = plate.dot(row, column) else continue
       if not view.has_reached(dot.leg, legs) { continue }
-      kind = (dot.leg, dot_radius(dot.tone, dot.leg, legs))
+      kind = (view.greys(dot.position), dot.leg, dot_radius(dot.tone, dot.leg, legs))
       found.get_or_insert(kind, []).push(center(row, column))
     }
   }
@@ -52,13 +56,20 @@ fn places_by_kind(plate: Plate, legs: Size, view: View) -> Map<(Size, Radius), L
 pub fn of(plate: Plate, legs: Size, view: View = View {}) -> List<Layer> {
   proved require plate.is_within(legs)
 
-  // The largest dots overlap, so a later country's ink has to lie beneath an earlier one's.
-  claim every at in 1..result.size { result[at].leg <= result[at - 1].leg }
-  claim every layer in result {
-    layer.leg < legs and layer.ink == newsprint.ink(dawn(layer.leg, legs))
+  // The largest dots overlap, so grey has to lie beneath all ink, and a later country's ink beneath
+  // an earlier one's.
+  claim every at in 1..result.size {
+    (result[at].is_grey, result[at].leg) <= (result[at - 1].is_grey, result[at - 1].leg)
   }
 
-  // Each dot so far is painted, and only ever in its own country's ink and at its own size.
+  claim every layer in result {
+    layer.leg < legs
+      and layer.ink
+        == if layer.is_grey { newsprint.pale_grey } else { newsprint.ink(dawn(layer.leg, legs)) }
+  }
+
+  // Each dot so far is painted, and only ever at its own size, and in grey or its own country's
+  // ink.
   claim every row: Row, column: Column {
     if plate.dot(row, column) is some(dot) and view.has_reached(dot.leg, legs) {
       any layer in result { layer.places.has(center(row, column)) }
@@ -68,24 +79,27 @@ pub fn of(plate: Plate, legs: Size, view: View = View {}) -> List<Layer> {
   claim every row: Row, column: Column {
     every layer in result {
       if layer.places.has(center(row, column)) {
-        kind_at(plate, legs, view, row, column) == (layer.leg, layer.radius)
+        kind_at(plate, legs, view, row, column) == (layer.is_grey, layer.leg, layer.radius)
       }
     }
   }
 
   places = places_by_kind(plate, legs, view)
-  places.keys().sorted().reversed().map(((leg, radius)) => Layer {
+  places.keys().sorted().reversed().map(((is_grey, leg, radius)) => Layer {
+    is_grey,
     leg,
-    ink: newsprint.ink(dawn(leg, legs)),
+    ink: if is_grey { newsprint.pale_grey } else { newsprint.ink(dawn(leg, legs)) },
     radius,
-    places: places[(leg, radius)],
+    places: places[(is_grey, leg, radius)],
   })
 }
 
 // The place is painted, and only in the ink of dusk and at the size that the tone has then.
 spec fn paints_at_dusk(layers: [Layer], place: (Int, Int), tone: Tone) -> Bool {
   (any layer in layers { layer.places.has(place) }) and every layer in layers {
-    if layer.places.has(place) { layer.leg == 0 and layer.radius == dot_radius(tone, 0, 1) }
+    if layer.places.has(place) {
+      not layer.is_grey and layer.leg == 0 and layer.radius == dot_radius(tone, 0, 1)
+    }
   }
 }
 

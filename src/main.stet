@@ -1,4 +1,4 @@
-// carriage [JOURNEY] [-o FILE] [--until HH:MM]
+// carriage [JOURNEY] [-o FILE] [--until HH:MM] [--follow CARRIAGE]...
 must only panic explicitly
 
 import cli
@@ -16,13 +16,17 @@ import ./view { View }
 
 // Runs a night train through its countries, and draws the journey as an SVG.
 data Options {
-  journey: cli.FileOrDash?,  // the program to run (default: standard input)
-  out: cli.File?,            // save the picture here instead of printing it
-  until: cli.AnyText?,       // show the night so far, up to a time from 21:00 to 06:00
+  journey: cli.FileOrDash?,   // the program to run (default: standard input)
+  out: cli.File?,             // save the picture here instead of printing it
+  until: cli.AnyText?,        // show the night so far, up to a time from 21:00 to 06:00
+  follow: List<cli.AnyText>,  // pick out a carriage, by its number in the timetable or its name
 }
 
 Options is cli.Cli {
-  journey as "JOURNEY", out as "-o --out FILE", until as "--until HH:MM"
+  journey as "JOURNEY",
+  out as "-o --out FILE",
+  until as "--until HH:MM",
+  follow as "--follow CARRIAGE"
 }
 
 const mistake_code: u8 = 1
@@ -69,9 +73,19 @@ fn run(options: Options) -> u8 {
     return mistake_code
   }
 
+  var followed = Set<Int>()
+  for wanted in options.follow {
+    found = view.positions_of(wanted.text(), journey.train)
+    if found.is_empty() {
+      return refuse("--follow: this train has no carriage {quoted(wanted)}")
+    }
+
+    followed.add_all(found)
+  }
+
   moves = travel.moves(journey)
   plate = halftone.print(moves)
-  svg = page.svg(journey, plate, View { until })
+  svg = page.svg(journey, plate, View { until, followed })
   io.save_or_print(out, add => add(svg))
   if ending.hider(plate, moves[moves.size - 1]) is some(turn) {
     io.print_error(conductor.hidden_ending(journey, turn))

@@ -5,7 +5,13 @@ pub const paper = "#f4eddc"
 pub const black = "#14172b"
 
 // For the timetable's rows that are still to come.
-pub const grey = "#969696"
+pub const grey = "#888888"
+
+// For the dots of carriages that aren't followed.
+pub const pale_grey = "#cccccc"
+
+// Behind the row of a carriage that's followed.
+pub const highlight = "#f0d98f"
 
 // The ink warms from midnight blue, through plum, to the red of sunrise.
 const night_inks: List<[Int; 3]> = [[20, 23, 43], [48, 34, 84], [140, 38, 70], [214, 66, 28]]

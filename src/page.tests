@@ -213,6 +213,58 @@ test "countries that share a time in the timetable are reached together" {
   expect rows[reached - 1].cells[0] == time and rows[reached].cells[0] != time
 }
 
+// The places in the train that a generated set of bits picks, which may be none of them.
+fn chosen(bits: u8, legs: Int) -> Set<Int> {
+  Set.of(List.filled_by(legs, at => Int(at)).filter(at => (Int(bits) >> at) % 2 == 1))
+}
+
+test "a view has the finished picture's dots, and those that aren't followed are grey and beneath" (
+  cars: Cars,
+  lands: Lands,
+  until: Minutes?,
+  bits: u8,
+) {
+  legs = cars.size + 1
+  source = "engine\n{programs.train(cars)}{programs.route(lands.first_items(legs))}"
+  view = View { until: until else 540, followed: chosen(bits, legs) }
+  finished = Map.of(printed_dots(source), dot => (dot.place, dot))
+  var wanted = List<Printed>()
+  halftone.print(travel.moves(parser.parse(source))).each_dot((x, y, dot) => {
+    if 540 * (dot.leg + 1) / legs > view.until { return }
+    printed = finished["{x} {y}h0"]
+    is_inked = view.followed.is_empty() or view.followed.has(dot.position)
+    wanted.push(if is_inked { printed } else { Printed { ..printed, ink: "#cccccc" } })
+  })
+
+  dots = printed_dots(source, view)
+  expect dots.sorted_by(dot => dot.place) == wanted.sorted_by(dot => dot.place)
+  expect dots.map(dot => Int(dot.ink != "#cccccc")).is_sorted()
+}
+
+test "an early carriage's grey lies beneath a later one's ink, and later ink beneath earlier" {
+  dots = printed_dots("engine size 40\nsleeper\nmail\nvia A", View { followed: Set.of([1]) })
+  expect dots.map(dot => dot.ink).chunks_by(ink => ink).map(run => run[0])
+    == [newsprint.pale_grey, newsprint.ink(50), newsprint.ink(0)]
+}
+
+test "just the followed carriages' rows are marked, even if they're still to come" (
+  until: Minutes,
+  bits: u8,
+) {
+  source = "from scale 0\nengine\n{"mail\n".repeat(6)}via A"
+  followed = chosen(bits, 7)
+  page = picture(source, View { until, followed })
+  expect page.count(newsprint.highlight) == followed.size
+  for row in listed_rows(picture(source, View { until })) {
+    band = "<rect x='{row.x - 4}' y='{row.y - 16}' width='584' height='22'"
+    above = page.cut_text("translate({row.x} {row.y})").0
+    expect above.contains(band) == followed.has(number(row.cells[1]) - 1)
+  }
+
+  unmarked = page.lines().filter(line => not line.contains(newsprint.highlight)).join("\n")
+  expect listed_rows(unmarked) == listed_rows(picture(source, View { until }))
+}
+
 // Without round ends, a line of no length draws nothing.
 test "the dots can be seen: round, over the paper, and between the headline and the timetable" {
   page = picture("train \"Owl é\"\nengine\ndining size 900\nvia A")

@@ -4,7 +4,7 @@ import ./clock { Minutes, night_minutes }
 import ./halftone { Plate, sheet_width }
 import ./journey { Carriage, Journey }
 import ./layers
-import ./newsprint { black, fitting_size, grey }
+import ./newsprint { black, fitting_size, grey, highlight }
 import ./travel
 import ./view { View }
 
@@ -126,6 +126,14 @@ fn row(entry: Entry, legs: Size, view: View, x: Int, y: Int) -> Html {
   }
 }
 
+// A band to go behind a row, and a pointer in the margin for a page that's printed without color.
+fn mark(x: Int, y: Int) -> Html {
+  """
+    <rect x='{x - 4}' y='{y - 16}' width='{column_width + 8}' height='{row_height - 2}' fill='{highlight}'/><path d='M{x - 18} {y - 11}l10 6l-10 6z'/>
+
+    """
+}
+
 fn column_heading(x: Int) -> Html {
   """
     <g transform='translate({x} {heading_height - 10})' font-style='italic' font-size='14'>
@@ -148,6 +156,7 @@ pub fn svg(journey: Journey, view: View = View {}) -> Html {
     x = at / per_column * (column_width + gutter)
     if at % per_column == 0 { parts.push(column_heading(x)) }
     y = heading_height + row_height * (at % per_column + 1) - 4
+    if view.followed.has(entry.position) { parts.push(mark(x, y)) }
     parts.push(row(entry, journey.train.size, view, x, y))
   }
 
