@@ -3,7 +3,10 @@ import ./journey { Act, Carriage, Country, Departure, Journey, Stock }
 data Sketch { stock: Stock, long: u8, bend: i8, size: u8 }
 
 fn Sketch.carriage(self) -> Carriage {
-  Carriage { act: Act { stock: @stock, long: F64(@long), bend: F64(@bend), size: F64(@size) / 3 } }
+  Carriage {
+    act: Act { stock: @stock, long: F64(@long), bend: F64(@bend), size: F64(@size) / 3 },
+    line: 1,
+  }
 }
 
 type Sketches = List<Sketch> where it.size <= 3
@@ -12,7 +15,8 @@ fn moves_of(sketches: [Sketch], departure: Departure = Departure {}) -> List<Mov
   travel.moves(Journey {
     title: "Test",
     departure,
-    train: [Carriage { act: Act.standard(:engine) }] + sketches.map(sketch => sketch.carriage()),
+    train: [Carriage { act: Act.standard(:engine), line: 1 }]
+      + sketches.map(sketch => sketch.carriage()),
     route: [Country { name: "Bohemia", mirrors: true, zoom: 0.9, turn: 50 }],
   })
 }

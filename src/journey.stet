@@ -21,7 +21,8 @@ pub fn Act.standard(stock: Stock) -> Act {
   Act { stock, long: stock.long, bend: stock.bend, size: stock.size }
 }
 
-pub data Carriage { act: Act, name: Text? = none }
+// `line` is where the program has it, counting from 1.
+pub data Carriage { act: Act, name: Text? = none, line: Int }
 
 pub data Country {
   name: Text,

@@ -199,7 +199,7 @@ fn read_carriage(stock: Stock, head: Word, words: [Word]) -> Carriage {
     ink: value_of(given, :ink) else usual.ink,
   }
 
-  Carriage { act, name }
+  Carriage { act, name, line: head.line }
 }
 
 fn read_departure(head: Word, words: [Word]) -> Departure {

@@ -16,9 +16,13 @@ test "every kind of line is read" {
     title: "The Owl",
     departure: Departure { x: 100, y: 200.5, facing: -45, scale: 80 },
     train: [
-      Carriage { act: Act { stock: :engine, long: 30, bend: 0, size: 2 } },
-      Carriage { act: Act { ..Act.standard(:sleeper), bend: -20, ink: 50 }, name: "Morpheus" },
-      Carriage { act: Act.standard(:dining) },
+      Carriage { act: Act { stock: :engine, long: 30, bend: 0, size: 2 }, line: 4 },
+      Carriage {
+        act: Act { ..Act.standard(:sleeper), bend: -20, ink: 50 },
+        name: "Morpheus",
+        line: 5,
+      },
+      Carriage { act: Act.standard(:dining), line: 6 },
     ],
     route: [
       Country { name: "Upper Föhn", mirrors: true, zoom: 0.5, turn: 12 },
@@ -139,7 +143,16 @@ test "a well-formed program is accepted, whichever comes first of its train and 
   train = "engine\n{programs.train(cars)}"
   route = programs.route(lands.first_items(cars.size + 1))
   journey = parse(train + route)
-  expect journey.train.size == cars.size + 1 and parse(route + train) == journey
+  expect journey.train.size == cars.size + 1
+
+  lower = journey.train.map(each => Carriage { ..each, line: each.line + route.count("\n") })
+  expect parse(route + train) == Journey { ..journey, train: lower }
+}
+
+test "a carriage knows its line, counting comments, blank lines and all others" {
+  source =
+    "# Why\n\nengine\n  \nvia A\n# mail\nmail\nfrom x 1\nmail".replace("\n", each("\n", "\r\n"))
+  expect parse(source).train.map(carriage => carriage.line) == [3, 7, 9]
 }
 
 test "each kind of carriage has the README's defaults, and its own title" {

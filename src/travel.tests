@@ -4,7 +4,7 @@ fn journey_of(acts: [Act], route: List<Country>) -> Journey {
   Journey {
     title: "Test",
     departure: Departure { x: 0, y: 0 },
-    train: ([Act.standard(:engine)] + acts).map(act => Carriage { act }),
+    train: ([Act.standard(:engine)] + acts).map(act => Carriage { act, line: 1 }),
     route,
   }
 }
