@@ -1,8 +1,8 @@
 // The conductor's notes: everything that's said to the author about a program.
 import unicode
-import ./ending { Turn }
 import ./journey { Departure, Journey, longest_train }
 import ./parser { Mistake }
+import ./travel { Turn }
 
 // The fewest letters to add, drop or change to turn one word into the other.
 fn edit_distance(typed: [u8], known: [u8]) -> Int {

@@ -4,7 +4,7 @@
 import ./figures { faintest_tone }
 import ./geometry { Point }
 import ./journey { Journey }
-import ./travel { Move }
+import ./travel { Move, Turn }
 
 pub const sheet_width = 1200
 pub const sheet_height = 900
@@ -44,6 +44,8 @@ pub fn dot_radius(tone: Tone, leg: Size, legs: Size) -> Radius {
 
 // A printed dot, and the move that it belongs to.
 pub data Dot { leg: Size, position: Size, tone: Tone }
+
+pub fn Dot.turn(self) -> Turn { Turn { leg: @leg, position: @position } }
 
 fn dot_at(move: Move, row: Row, column: Column) -> Dot? {
   (x, y) = center(row, column)
@@ -89,6 +91,11 @@ pub fn Plate.each_dot(self, visit: fn(Int, Int, Dot)) {
       if @dot(row, column) is some(dot) { visit(x, y, dot) }
     }
   }
+}
+
+// The move that each printed dot belongs to, with one item for each dot.
+pub fn Plate.owners(self) -> List<Turn> {
+  @rows.flat_map(dots => dots.filter_map(dot => dot?.turn()))
 }
 
 // The dot that a move would print here on bare paper.
@@ -145,6 +152,23 @@ pub fn print(moves: [Move]) -> Plate {
   for move in moves { plate.press(move) }
 
   plate
+}
+
+// For each dot that a move would print on bare paper, but that an earlier move has, that move.
+pub fn Plate.takers(self, move: Move) -> List<Turn> {
+  var found = List<Turn>()
+  reach = window(move)
+  for row in reach.top..reach.bottom {
+    for column in reach.left..reach.right {
+      // A tone is slow to work out, so this asks only about the dots that `press` passed over.
+      dot = @dot(row, column) else continue
+      if dot.turn() < move.turn() and dot_at(move, row, column) is not none {
+        found.push(dot.turn())
+      }
+    }
+  }
+
+  found
 }
 
 proof fn first_impressions_last(moves: [Move], count: Int, row: Row, column: Column) {

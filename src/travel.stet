@@ -17,6 +17,14 @@ pub data Move {
   is_mirrored: Bool,
 }
 
+// Names one move: that of the carriage at `position`, in the country of `leg`. An earlier move's
+// turn sorts first.
+pub data Turn { leg: Size, position: Size }
+
+pub Turn is Ordered
+
+pub fn Move.turn(self) -> Turn { Turn { leg: @leg, position: @position } }
+
 // Multiplies a sideways distance or an angle, to put it on the proper side.
 pub fn Move.handedness(self) -> F64 {
   if @is_mirrored { -1 } else { 1 }
