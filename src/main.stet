@@ -1,4 +1,4 @@
-// carriage [JOURNEY] [-o FILE] [--until HH:MM] [--follow CARRIAGE]...
+// carriage [JOURNEY] [-o FILE] [--until HH:MM] [--follow CARRIAGE]... [--log]
 must only panic explicitly
 
 import cli
@@ -9,6 +9,7 @@ import ./conductor
 import ./ending
 import ./framing
 import ./halftone
+import ./logbook
 import ./page
 import ./parser
 import ./travel
@@ -16,10 +17,11 @@ import ./view { View }
 
 // Runs a night train through its countries, and draws the journey as an SVG.
 data Options {
-  journey: cli.FileOrDash?,   // the program to run (default: standard input)
-  out: cli.File?,             // save the picture here instead of printing it
-  until: cli.AnyText?,        // show the night so far, up to a time from 21:00 to 06:00
+  journey: cli.FileOrDash?,  // the program to run (default: standard input)
+  out: cli.File?,  // save the picture or the log here instead of printing it
+  until: cli.AnyText?,  // show the night so far, up to a time from 21:00 to 06:00
   follow: List<cli.AnyText>,  // pick out a carriage, by its number in the timetable or its name
+  log: Bool,  // in place of the picture, count the dots that each move shows and has hidden
 }
 
 Options is cli.Cli {
@@ -85,8 +87,15 @@ fn run(options: Options) -> u8 {
 
   moves = travel.moves(journey)
   plate = halftone.print(moves)
-  svg = page.svg(journey, plate, View { until, followed })
-  io.save_or_print(out, add => add(svg))
+  chosen = View { until, followed }
+  if options.log {
+    lines = logbook.lines(moves, plate, journey.train.size, chosen)
+    io.save_or_print(out, add => logbook.write(journey, lines, add))
+  } else {
+    svg = page.svg(journey, plate, chosen)
+    io.save_or_print(out, add => add(svg))
+  }
+
   if ending.hider(plate, moves[moves.size - 1]) is some(turn) {
     io.print_error(conductor.hidden_ending(journey, turn))
   }

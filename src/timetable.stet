@@ -8,7 +8,7 @@ import ./newsprint { black, fitting_size, grey, highlight }
 import ./travel
 import ./view { View }
 
-fn label(carriage: Carriage) -> Text {
+pub fn label(carriage: Carriage) -> Text {
   title = carriage.act.stock.title
   if carriage.name is some(name) { "{title} “{name}”" } else { "{title}" }
 }

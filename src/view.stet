@@ -1,6 +1,7 @@
 // Which of the night's moves to look at. A view has no say in what's drawn, only in what's shown.
 import ./clock { Minutes, night_minutes }
 import ./journey { Carriage }
+import ./travel { Turn }
 
 // `followed` has places in the train. With its defaults, a view shows the ordinary picture.
 pub data View { until: Minutes = night_minutes, followed: Set<Int> = Set() }
@@ -14,6 +15,11 @@ pub fn View.has_reached(self, leg: Size, legs: Size) -> Bool {
 // Following any carriage turns all the others grey.
 pub fn View.greys(self, position: Size) -> Bool {
   not @followed.is_empty() and not @followed.has(position)
+}
+
+// The moves whose dots keep their ink, and whose lines are in the log.
+pub fn View.picks(self, turn: Turn, legs: Size) -> Bool {
+  turn.leg < legs and @has_reached(turn.leg, legs) and not @greys(turn.position)
 }
 
 // The places of the carriages that `wanted` means: digits alone are a number in the timetable, and
