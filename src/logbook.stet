@@ -1,4 +1,5 @@
 // The conductor's log: what became of each move's dots.
+import parallel
 import ./clock
 import ./halftone { Plate }
 import ./hiding { Loss }
@@ -15,7 +16,8 @@ pub fn lines(moves: [Move], plate: Plate, legs: Size, view: View) -> List<Line> 
   var shown = Map<Turn, Int>()
   for turn in plate.owners() { shown.increment(turn) }
 
-  moves.filter(move => view.picks(move.turn(), legs)).map(move => Line {
+  picked = moves.filter(move => view.picks(move.turn(), legs))
+  parallel.map(picked, move => Line {
     turn: move.turn(),
     shown: shown.get(move.turn()) else 0,
     loss: hiding.loss(plate, move),
