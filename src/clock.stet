@@ -12,7 +12,7 @@ pub type Minutes = Int where 0 <= it <= night_minutes
 pub fn time_of(leg: Size, legs: Size) -> Minutes {
   require leg < legs
 
-  night_minutes * (leg + 1) / legs
+  Minutes(night_minutes * i128(leg + 1) / legs)
 }
 
 pub fn text(minutes_out: Minutes) -> Text {

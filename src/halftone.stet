@@ -95,6 +95,10 @@ pub fn Plate.each_dot(self, visit: fn(Int, Int, Dot)) {
 
 // The move that each printed dot belongs to, with one item for each dot.
 pub fn Plate.owners(self) -> List<Turn> {
+  claim every turn: Turn {
+    result.has(turn) == any row: Row, column: Column { @dot(row, column)?.turn() == turn }
+  }
+
   @rows.flat_map(dots => dots.filter_map(dot => dot?.turn()))
 }
 
@@ -154,12 +158,26 @@ pub fn print(moves: [Move]) -> Plate {
   plate
 }
 
+spec fn Plate.hides(self, move: Move, row: Row, column: Column) -> Bool {
+  impression(move, row, column) is not none
+    and @dot(row, column) is some(dot)
+    and dot.turn() < move.turn()
+}
+
 // For each dot that a move would print on bare paper, but that an earlier move has, that move.
 pub fn Plate.takers(self, move: Move) -> List<Turn> {
+  claim every turn in result { turn < move.turn() }
+  claim result.is_empty() == every row: Row, column: Column { not @hides(move, row, column) }
+
   var found = List<Turn>()
   reach = window(move)
   for row in reach.top..reach.bottom {
+    invariant found.is_empty() == every r: Row, c: Column { r >= row or not @hides(move, r, c) }
+
     for column in reach.left..reach.right {
+      invariant found.is_empty()
+        == every r: Row, c: Column { (r, c) >= (row, column) or not @hides(move, r, c) }
+
       // A tone is slow to work out, so this asks only about the dots that `press` passed over.
       dot = @dot(row, column) else continue
       if dot.turn() < move.turn() and dot_at(move, row, column) is not none {

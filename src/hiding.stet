@@ -7,6 +7,9 @@ pub data Loss { dots: Size, most_behind: Turn } where dots > 0
 
 // Returns none if no earlier move has a dot that this one would print on a bare sheet.
 pub fn loss(plate: Plate, move: Move) -> Loss? {
+  claim (result is none) == plate.takers(move).is_empty()
+  claim if result is some(lost) { lost.most_behind < move.turn() }
+
   takers = plate.takers(move)
   var taken = Map<Turn, Int>()
   for turn in takers { taken.increment(turn) }

@@ -23,7 +23,10 @@ spec fn kind_at(plate: Plate, legs: Size, view: View, row: Row, column: Column) 
 
 fn places_by_kind(plate: Plate, legs: Size, view: View) -> Map<Kind, List<(Int, Int)>> {
   proved require plate.is_within(legs)
-  claim every kind, _ in result { kind.1 < legs }
+  claim every kind, _ in result {
+    kind.1 < legs and if kind.0 { not view.followed.is_empty() }
+  }
+
   claim every row: Row, column: Column, kind: Kind {
     (result.get(kind) is some(places) and places.has(center(row, column)))
       == (kind_at(plate, legs, view, row, column) == kind)
@@ -66,6 +69,10 @@ pub fn of(plate: Plate, legs: Size, view: View = View {}) -> List<Layer> {
     layer.leg < legs
       and layer.ink
         == if layer.is_grey { newsprint.pale_grey } else { newsprint.ink(dawn(layer.leg, legs)) }
+  }
+
+  claim if view.followed.is_empty() {
+    every layer in result { not layer.is_grey }
   }
 
   // Each dot so far is painted, and only ever at its own size, and in grey or its own country's

@@ -11,26 +11,120 @@ import ./view { View }
 // All that's said of one move.
 pub data Line { turn: Turn, shown: Int, loss: Loss? }
 
-// A line for each move that the view picks, in the night's order. `plate` has the whole night.
-pub fn lines(moves: [Move], plate: Plate, legs: Size, view: View) -> List<Line> {
-  var shown = Map<Turn, Int>()
-  for turn in plate.owners() { shown.increment(turn) }
+pub data Logbook { lines: List<Line>, total: Int }
 
-  picked = moves.filter(move => view.picks(move.turn(), legs))
-  parallel.map(picked, move => Line {
+spec fn Line.is_within(self, legs: Int) -> Bool {
+  @turn.leg + @turn.position < legs and if @loss is some(loss) { loss.most_behind.leg < legs }
+}
+
+spec fn is_in_order(moves: [Move]) -> Bool {
+  every at in 1..moves.size { moves[at - 1].turn() < moves[at].turn() }
+}
+
+spec fn dots_of(owners: [Turn], turn: Turn) -> Int { owners.count(owner => owner == turn) }
+
+fn dots_by_owner(owners: [Turn]) -> Map<Turn, Int> {
+  claim every turn: Turn { (result.get(turn) else 0) == dots_of(owners, turn) }
+
+  var counts = Map<Turn, Int>()
+  for at, owner in owners {
+    invariant every turn: Turn { (counts.get(turn) else 0) == dots_of(owners[..at], turn) }
+
+    counts.increment(owner)
+  }
+
+  counts
+}
+
+// Finding a move's hidden dots takes about as long as printing it.
+fn lines_for(moves: [Move], plate: Plate, shown: Map<Turn, Int>) -> List<Line> {
+  claim result.size == moves.size
+  claim every at, line in result {
+    line.turn == moves[at].turn()
+      and line.shown == (shown.get(line.turn) else 0)
+      and line.loss == hiding.loss(plate, moves[at])
+  }
+
+  parallel.map(moves, move => Line {
     turn: move.turn(),
     shown: shown.get(move.turn()) else 0,
     loss: hiding.loss(plate, move),
   })
 }
 
-pub fn total(lines: [Line]) -> Int { lines.sum(line => line.shown) }
+fn total_of(lines: [Line]) -> Int {
+  proved require every line in lines { line.shown >= 0 }
+  proved require lines.sum(line => line.shown) <= Int.max_value()
+  claim result == lines.sum(line => line.shown)
+
+  var total = 0
+  for at, line in lines {
+    invariant total == lines[..at].sum(each => each.shown)
+
+    prove lines[..at + 1].sum(each => each.shown) <= lines.sum(each => each.shown)
+    total += line.shown
+  }
+
+  total
+}
+
+// No two moves have the same turn, so no dot is counted twice.
+proof fn shares_add_up(moves: [Move], owners: [Turn], legs: Size, view: View) {
+  require is_in_order(moves)
+  claim every move in moves { move.turn() <= moves[moves.size - 1].turn() }
+  claim moves
+      .filter(move => view.picks(move.turn(), legs))
+      .sum(move => dots_of(owners, move.turn()))
+    == owners.count(owner => view.picks(owner, legs) and moves.any(move => move.turn() == owner))
+
+  if moves.last() is some(last) {
+    spec earlier = moves[..moves.size - 1]
+    shares_add_up(earlier, owners, legs, view)
+    prove every move in earlier { move.turn() != last.turn() }
+    prove owners.count(owner => view.picks(owner, legs) and moves.any(move => move.turn() == owner))
+      == owners.count(
+        owner => view.picks(owner, legs) and earlier.any(move => move.turn() == owner)
+      ) + (if view.picks(last.turn(), legs) { dots_of(owners, last.turn()) } else { 0 })
+  }
+}
+
+// A line for each move that the view picks. `moves` and `plate` have the whole night.
+pub fn of(moves: [Move], plate: Plate, legs: Size, view: View) -> Logbook {
+  proved require is_in_order(moves), every move in moves { move.leg + move.position < legs }
+  proved require every owner in plate.owners() { moves.any(move => move.turn() == owner) }
+  claim terminates
+
+  spec picks = moves.filter(move => view.picks(move.turn(), legs))
+  claim result.lines.size == picks.size
+  claim every at, line in result.lines {
+    line.turn == picks[at].turn()
+      and line.shown == dots_of(plate.owners(), line.turn)
+      and line.loss == hiding.loss(plate, picks[at])
+  }
+
+  claim every line in result.lines { line.is_within(legs) }
+  claim result.total == result.lines.sum(line => line.shown)
+  claim result.total == plate.owners().count(owner => view.picks(owner, legs))
+
+  owners = plate.owners()
+  picked = moves.filter(move => view.picks(move.turn(), legs))
+  lines = lines_for(picked, plate, dots_by_owner(owners))
+  proof shares_add_up(moves, owners, legs, view)
+  prove lines.map(line => line.shown) == picked.map(move => dots_of(owners, move.turn()))
+  prove lines.sum(line => line.shown) == picked.sum(move => dots_of(owners, move.turn()))
+  prove lines.sum(line => line.shown) == owners.count(owner => view.picks(owner, legs))
+  Logbook { lines, total: total_of(lines) }
+}
 
 fn time(journey: Journey, turn: Turn) -> Text {
+  require turn.leg < journey.train.size
+
   clock.text(clock.time_of(turn.leg, journey.train.size))
 }
 
 fn Line.worded(self, journey: Journey) -> Text {
+  proved require @is_within(journey.train.size)
+
   carriage = journey.train[@turn.position]
   hidden = match @loss {
     some(Loss { dots, most_behind }) =>
@@ -42,14 +136,16 @@ fn Line.worded(self, journey: Journey) -> Text {
 }
 
 // The log repeats a name in every country, so it's passed on in pieces and never held whole.
-pub fn write<E>(journey: Journey, lines: [Line], add: fn([u8]) fails E) {
-  for at, line in lines {
-    if at == 0 or lines[at - 1].turn.leg != line.turn.leg {
+pub fn Logbook.write<E>(self, journey: Journey, add: fn([u8]) fails E) {
+  proved require every line in @lines { line.is_within(journey.train.size) }
+
+  for at, line in @lines {
+    if at == 0 or @lines[at - 1].turn.leg != line.turn.leg {
       add("{time(journey, line.turn)} {journey.country(line.turn.leg).name}\n")
     }
 
     add(line.worded(journey))
   }
 
-  add("Total: {total(lines)} shown\n")
+  add("Total: {@total} shown\n")
 }

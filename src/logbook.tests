@@ -29,8 +29,8 @@ fn Choice.view(self, journey: Journey) -> View {
 fn log_of(journey: Journey, view: View) -> Text {
   moves = travel.moves(journey)
   var bytes = List<u8>()
-  found = lines(moves, halftone.print(moves), journey.train.size, view)
-  write(journey, found, piece => bytes.extend(piece))
+  log = of(moves, halftone.print(moves), journey.train.size, view)
+  log.write(journey, piece => bytes.extend(piece))
   bytes.into_text() else panic("a log is text")
 }
 

@@ -89,8 +89,8 @@ fn run(options: Options) -> u8 {
   plate = halftone.print(moves)
   chosen = View { until, followed }
   if options.log {
-    lines = logbook.lines(moves, plate, journey.train.size, chosen)
-    io.save_or_print(out, add => logbook.write(journey, lines, add))
+    log = logbook.of(moves, plate, journey.train.size, chosen)
+    io.save_or_print(out, add => log.write(journey, add))
   } else {
     svg = page.svg(journey, plate, chosen)
     io.save_or_print(out, add => add(svg))

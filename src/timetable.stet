@@ -127,7 +127,7 @@ fn row(entry: Entry, legs: Size, view: View, x: Int, y: Int) -> Html {
 }
 
 // A band to go behind a row, and a pointer in the margin for a page that's printed without color.
-fn mark(x: Int, y: Int) -> Html {
+fn mark(x: Size, y: Size) -> Html {
   """
     <rect x='{x - 4}' y='{y - 16}' width='{column_width + 8}' height='{row_height - 2}' fill='{highlight}'/><path d='M{x - 18} {y - 11}l10 6l-10 6z'/>
 
