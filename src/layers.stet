@@ -101,6 +101,65 @@ pub fn of(plate: Plate, legs: Size, view: View = View {}) -> List<Layer> {
   })
 }
 
+// Whatever a view paints at a dot's place, the finished picture paints there too, at the same size,
+// and in the same ink unless the view's is grey.
+pub proof fn looking_changes_nothing(
+  plate: Plate,
+  legs: Size,
+  view: View,
+  row: Row,
+  column: Column,
+) {
+  require plate.is_within(legs)
+  require of(plate, legs, view) returns _, of(plate, legs) returns _
+
+  spec place = center(row, column)
+  spec finished = of(plate, legs)
+  claim every layer in of(plate, legs, view) {
+    if layer.places.has(place) {
+      (any whole in finished { whole.places.has(place) }) and every whole in finished {
+        if whole.places.has(place) {
+          layer.radius == whole.radius
+            and (layer.ink == whole.ink or layer.ink == newsprint.pale_grey)
+        }
+      }
+    }
+  }
+
+  if plate.dot(row, column) is some(dot) {
+    spec radius = dot_radius(dot.tone, dot.leg, legs)
+    prove dot.leg < legs
+    prove View {}.has_reached(dot.leg, legs)
+    prove kind_at(plate, legs, View {}, row, column) == (false, dot.leg, radius)
+    prove any whole in finished { whole.places.has(place) }
+    prove every whole in finished {
+      if whole.places.has(place) {
+        whole.radius == radius and whole.ink == newsprint.ink(dawn(dot.leg, legs))
+      }
+    }
+
+    prove every layer in of(plate, legs, view) {
+      if layer.places.has(place) { layer.radius == radius and layer.leg == dot.leg }
+    }
+  }
+}
+
+// A dot is painted in ink just if the view picks its move, which is when the log counts it.
+pub proof fn just_the_picked_dots_are_inked(
+  plate: Plate,
+  legs: Size,
+  view: View,
+  row: Row,
+  column: Column,
+) {
+  require plate.is_within(legs)
+  require of(plate, legs, view) returns _
+
+  claim (any layer in of(plate, legs, view) {
+    not layer.is_grey and layer.places.has(center(row, column))
+  }) == (plate.dot(row, column) is some(dot) and view.picks(dot.turn(), legs))
+}
+
 // The place is painted, and only in the ink of dusk and at the size that the tone has then.
 spec fn paints_at_dusk(layers: [Layer], place: (Int, Int), tone: Tone) -> Bool {
   (any layer in layers { layer.places.has(place) }) and every layer in layers {

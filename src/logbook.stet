@@ -1,6 +1,7 @@
 // The conductor's log: what became of each move's dots.
 import parallel
 import ./clock
+import ./ending
 import ./halftone { Plate }
 import ./hiding { Loss }
 import ./journey { Journey }
@@ -114,6 +115,19 @@ pub fn of(moves: [Move], plate: Plate, legs: Size, view: View) -> Logbook {
   prove lines.sum(line => line.shown) == picked.sum(move => dots_of(owners, move.turn()))
   prove lines.sum(line => line.shown) == owners.count(owner => view.picks(owner, legs))
   Logbook { lines, total: total_of(lines) }
+}
+
+// The conductor names a move just if the log's last line has dots hidden and none shown, and it's
+// the move that the line names.
+pub proof fn the_conductor_agrees(moves: [Move], plate: Plate, legs: Size, view: View) {
+  require is_in_order(moves), every move in moves { move.leg + move.position < legs }
+  require every owner in plate.owners() { moves.any(move => move.turn() == owner) }
+  require moves.size > 0, view.picks(moves[moves.size - 1].turn(), legs)
+
+  spec stroke = moves[moves.size - 1]
+  claim of(moves, plate, legs, view).lines.last() is some(line)
+    and line.turn == stroke.turn()
+    and ending.hider(plate, stroke) == if line.shown == 0 { line.loss?.most_behind } else { none }
 }
 
 fn time(journey: Journey, turn: Turn) -> Text {

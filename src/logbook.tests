@@ -1,6 +1,5 @@
 import ./clock { Minutes }
 import ./conductor
-import ./ending
 import ./page
 import ./parser
 import ./programs { Car, Cars, Lands }

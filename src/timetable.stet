@@ -83,6 +83,13 @@ pub proof fn inks_match_the_picture(journey: Journey, plate: Plate) {
   }
 }
 
+// A view has reached a country just if its time in the timetable has come.
+pub proof fn views_go_by_the_timetable(journey: Journey, view: View) {
+  claim every entry in entries(journey) {
+    view.has_reached(entry.leg, journey.train.size) == (entry.minutes_out <= view.until)
+  }
+}
+
 const gutter = 48
 const column_width = (sheet_width - gutter) / 2
 const heading_height = 76

@@ -19,6 +19,11 @@ pub fn View.greys(self, position: Size) -> Bool {
 
 // The moves whose dots keep their ink, and whose lines are in the log.
 pub fn View.picks(self, turn: Turn, legs: Size) -> Bool {
+  claim result
+    == (turn.leg < legs
+      and 540 * (turn.leg + 1) / legs <= @until
+      and (@followed.is_empty() or @followed.has(turn.position)))
+
   turn.leg < legs and @has_reached(turn.leg, legs) and not @greys(turn.position)
 }
 
