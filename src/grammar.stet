@@ -98,6 +98,17 @@ spec fn lists_train(lines: [Str], train: [Carriage]) -> Bool {
   train.size == lines.size and every at, carriage in train { is_carriage_on(lines[at], carriage) }
 }
 
+spec fn carriage_line_numbers(lines: [Str]) -> List<Int> {
+  last = lines.last() else return []
+  carriage_line_numbers(lines[..lines.size - 1])
+    + if is_carriage_line(last) { [lines.size] } else { [] }
+}
+
+// Each carriage has the number of its own line, where every line counts.
+spec fn is_numbered(lines: [Str], train: [Carriage]) -> Bool {
+  train.map(carriage => carriage.line) == carriage_line_numbers(lines)
+}
+
 // The train and the route are the carriages' lines and the `via` lines, all of them and in order.
 pub spec fn describes(lines: [Str], journey: Journey) -> Bool {
   vias = lines_of(lines, "via")

@@ -102,6 +102,13 @@ pub fn Plate.owners(self) -> List<Turn> {
   @rows.flat_map(dots => dots.filter_map(dot => dot?.turn()))
 }
 
+// The owners of the dots in the rows above `row`, and in that row to the left of `column`.
+pub spec fn Plate.owners_before(self, row: Int, column: Int) -> List<Turn> {
+  above = @rows[..row.clamp(0, row_count)].flat_map(dots => dots.filter_map(dot => dot?.turn()))
+  if not (0 <= row < row_count and 0 <= column <= column_count) { return above }
+  above + @rows[row][..column].filter_map(dot => dot?.turn())
+}
+
 // The dot that a move would print here on bare paper.
 spec fn impression(move: Move, row: Row, column: Column) -> Dot? {
   reach = window(move)

@@ -21,6 +21,14 @@ spec fn kind_at(plate: Plate, legs: Size, view: View, row: Row, column: Column) 
   (view.greys(dot.position), dot.leg, dot_radius(dot.tone, dot.leg, legs))
 }
 
+spec fn inked_of(places: Map<Kind, List<(Int, Int)>>, kind: Kind) -> Int {
+  if kind.0 { 0 } else { places.get(kind)?.size else 0 }
+}
+
+spec fn inked_count(places: Map<Kind, List<(Int, Int)>>) -> Int {
+  places.entry_list().sum(entry => if entry.key.0 { 0 } else { entry.value.size })
+}
+
 fn places_by_kind(plate: Plate, legs: Size, view: View) -> Map<Kind, List<(Int, Int)>> {
   proved require plate.is_within(legs)
   claim every kind, _ in result {
@@ -32,14 +40,20 @@ fn places_by_kind(plate: Plate, legs: Size, view: View) -> Map<Kind, List<(Int, 
       == (kind_at(plate, legs, view, row, column) == kind)
   }
 
+  claim inked_count(result) == plate.owners().count(owner => view.picks(owner, legs))
+
   var found = Map<Kind, List<(Int, Int)>>()
   for row in 0..row_count {
+    invariant inked_count(found)
+      == plate.owners_before(row, 0).count(owner => view.picks(owner, legs))
     invariant every r: Row, c: Column, kind: Kind {
       (found.get(kind) is some(places) and places.has(center(r, c)))
         == (r < row and kind_at(plate, legs, view, r, c) == kind)
     }
 
     for column in 0..column_count {
+      invariant inked_count(found)
+        == plate.owners_before(row, column).count(owner => view.picks(owner, legs))
       invariant every r: Row, c: Column, kind: Kind {
         (found.get(kind) is some(places) and places.has(center(r, c)))
           == ((r < row or (r == row and c < column)) and kind_at(plate, legs, view, r, c) == kind)
@@ -99,6 +113,39 @@ pub fn of(plate: Plate, legs: Size, view: View = View {}) -> List<Layer> {
     radius,
     places: places[(is_grey, leg, radius)],
   })
+}
+
+proof fn sorting_keeps_the_count(places: Map<Kind, List<(Int, Int)>>, layers: [Layer]) {
+  spec kinds = places.keys().sorted().reversed()
+
+  require layers.size == kinds.size
+  require every at, layer in layers {
+    layer.is_grey == kinds[at].0 and places.get(kinds[at])?.size == layer.places.size
+  }
+
+  claim layers.sum(layer => if layer.is_grey { 0 } else { layer.places.size })
+    == inked_count(places)
+
+  prove is_permutation(kinds, places.keys())
+  prove places.keys().map(kind => inked_of(places, kind))
+    == places.entry_list().map(entry => if entry.key.0 { 0 } else { Int(entry.value.size) })
+  prove places.keys().sum(kind => inked_of(places, kind)) == inked_count(places)
+  permutation_sum(kinds, places.keys(), kind => inked_of(places, kind))
+  prove kinds.sum(kind => inked_of(places, kind)) == inked_count(places)
+  prove layers.map(layer => if layer.is_grey { 0 } else { Int(layer.places.size) })
+    == kinds.map(kind => inked_of(places, kind))
+  prove layers.sum(layer => if layer.is_grey { 0 } else { layer.places.size })
+    == kinds.sum(kind => inked_of(places, kind))
+}
+
+// As many dots are painted in ink as the view picks, which is the log's total.
+pub proof fn the_inked_dots_add_up(plate: Plate, legs: Size, view: View) {
+  require plate.is_within(legs)
+  require of(plate, legs, view) returns _
+  claim of(plate, legs, view).sum(layer => if layer.is_grey { 0 } else { layer.places.size })
+    == plate.owners().count(owner => view.picks(owner, legs))
+
+  sorting_keeps_the_count(places_by_kind(plate, legs, view), of(plate, legs, view))
 }
 
 // Whatever a view paints at a dot's place, the finished picture paints there too, at the same size,

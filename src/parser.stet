@@ -245,6 +245,11 @@ fn Draft.add_line(edit self, head: Word, rest: [Word]) {
   }
 
   claim if succeeds { @adds_to(old self, head.text, texts_of(rest)) }
+  claim if succeeds {
+    @train.map(carriage => carriage.line)
+      == (old @train).map(carriage => carriage.line)
+        + if Stock.from_name(head.text) is none { [] } else { [head.line] }
+  }
 
   if Stock.from_name(head.text) is some(stock) {
     if @train.size == longest_train { fail mistake(head, :too_long) }
@@ -313,6 +318,8 @@ pub fn parse(source: Str) -> Journey {
   claim if fails Mistake(found) { found.points_into(source) }
   claim if succeeds { describes(source.lines(), result) }
 
+  claim if succeeds { is_numbered(source.lines(), result.train) }
+
   // A train is refused for its length at its 1,001st vehicle, and nowhere else.
   claim if carriage_lines(source.lines()).size > 1000 { fails }
   claim if fails Mistake(found) {
@@ -325,6 +332,7 @@ pub fn parse(source: Str) -> Journey {
   var draft = Draft {}, first_word: Word? = none
   for index, line in source.lines() {
     invariant draft.is_read_from(source.lines()[..index])
+    invariant is_numbered(source.lines()[..index], draft.train)
     invariant draft.quotes(source)
     invariant match first_word {
       some(word) => word.stands_in(source)
