@@ -21,6 +21,7 @@ spec fn kind_at(plate: Plate, legs: Size, view: View, row: Row, column: Column) 
   (view.greys(dot.position), dot.leg, dot_radius(dot.tone, dot.leg, legs))
 }
 
+// How many dots of this kind there are, or 0 if it's grey.
 spec fn inked_of(places: Map<Kind, List<(Int, Int)>>, kind: Kind) -> Int {
   if kind.0 { 0 } else { places.get(kind)?.size else 0 }
 }
@@ -126,16 +127,11 @@ proof fn sorting_keeps_the_count(places: Map<Kind, List<(Int, Int)>>, layers: [L
   claim layers.sum(layer => if layer.is_grey { 0 } else { layer.places.size })
     == inked_count(places)
 
-  prove is_permutation(kinds, places.keys())
   prove places.keys().map(kind => inked_of(places, kind))
     == places.entry_list().map(entry => if entry.key.0 { 0 } else { Int(entry.value.size) })
-  prove places.keys().sum(kind => inked_of(places, kind)) == inked_count(places)
   permutation_sum(kinds, places.keys(), kind => inked_of(places, kind))
-  prove kinds.sum(kind => inked_of(places, kind)) == inked_count(places)
   prove layers.map(layer => if layer.is_grey { 0 } else { Int(layer.places.size) })
     == kinds.map(kind => inked_of(places, kind))
-  prove layers.sum(layer => if layer.is_grey { 0 } else { layer.places.size })
-    == kinds.sum(kind => inked_of(places, kind))
 }
 
 // As many dots are painted in ink as the view picks, which is the log's total.
@@ -175,16 +171,7 @@ pub proof fn looking_changes_nothing(
 
   if plate.dot(row, column) is some(dot) {
     spec radius = dot_radius(dot.tone, dot.leg, legs)
-    prove dot.leg < legs
-    prove View {}.has_reached(dot.leg, legs)
     prove kind_at(plate, legs, View {}, row, column) == (false, dot.leg, radius)
-    prove any whole in finished { whole.places.has(place) }
-    prove every whole in finished {
-      if whole.places.has(place) {
-        whole.radius == radius and whole.ink == newsprint.ink(dawn(dot.leg, legs))
-      }
-    }
-
     prove every layer in of(plate, legs, view) {
       if layer.places.has(place) { layer.radius == radius and layer.leg == dot.leg }
     }
