@@ -47,7 +47,8 @@ pub data Dot { leg: Size, position: Size, tone: Tone }
 
 pub fn Dot.turn(self) -> Turn { Turn { leg: @leg, position: @position } }
 
-fn dot_at(move: Move, row: Row, column: Column) -> Dot? {
+// With a second caller it would no longer be inlined, and printing would be up to a tenth slower.
+inline fn dot_at(move: Move, row: Row, column: Column) -> Dot? {
   (x, y) = center(row, column)
   percent = (100 * figures.tone(move, Point { x: F64(x), y: F64(y) })).round()
   tone = try Tone.of(percent.to_int_clamped(0, 100))
