@@ -1,6 +1,12 @@
 # Notes
 
 ## Open questions about the spec
+- **May a carriage borrow from one behind it?** No, though the ticket for `like` says "any other named
+  carriage". Changing the lender would alter what the borrower had already drawn, against rule 4 and
+  SPEC.md. So that gets a note on the name, but only if the journey has no other mistake. A line that
+  gives all four of its own settings borrows nothing, and may name a carriage behind it.
+- **May the engine say `like`?** No. It "still takes only `long` and `size`", so the note is on `like`,
+  and the engine's list of settings doesn't have the word.
 - **What if the train and the list of countries differ in length?** A train of n vehicles performs
   n times, so that it always ends with the engine alone. A shorter list starts again from its top,
   and each of those borders still costs a carriage. A longer list is a mistake.
@@ -25,12 +31,19 @@
     finished picture, and its ink too unless it's grey.
 11. The log's total is exactly the number of dots that aren't grey in the picture with the same options.
 12. The log and the conductor agree on whether the last stroke is hidden, and behind which move.
+13. A journey that runs with `like` gives exactly the picture and the log that it gives with the numbers
+    written out.
+14. A mistake with `like` gets a note on the exact word, and never a hang or a crash.
 
 ## Other rules
 - A program's text has no greatest size, as the owner decided. It's read whole before any note is written.
 - Only a program's first mistake is reported, and then nothing is printed or saved. A route that's
   too long or overgrown is judged against the whole train as written, and only comes before the note on
   the 1,001st vehicle if it's blamed on an earlier line.
+- The name after `like` is read like any other: spaces at its ends don't count, and one that's blank,
+  smudged or left open gets the usual note, on the name. In `size like "A"`, it's `size` that lacks a number.
+- A name that no carriage has, and a carriage that's like itself, are judged against the whole train as
+  written. Among other mistakes, they take the turn that a misspelling of that word would.
 - A note that lists the settings goes on to say that a name travels in double quotes, if the refused
   word comes straight after a vehicle's keyword or a country's unquoted name. One that asks "Might you
   have meant" never does.
