@@ -64,6 +64,8 @@ fn remark(mistake: Mistake) -> Text {
     :missing_name => "Pardon me, but I need a name for the timetable here. Would you give me one?"
     :unclosed_name => "Excuse me, but this name has been left open. Would you close it with a \"?"
     :smudged_name => "Forgive me, but this name is smudged. Would you write it in UTF-8, with no control characters?"
+    :missing_lender => "Pardon me, but {word} is expecting a carriage's name in double quotes. Would you put one after it?"
+    :unknown_lender => "Pardon me, but I can't find a carriage called {word}. Would you check the name, capitals and all?"
     :no_train => "Good evening. I can't find a train here. Might we begin with the word \"engine\"?"
     :engine_not_first =>
       "I'm sorry, but {word} has nothing to pull it. Would you put an \"engine\" in front?"

@@ -69,7 +69,7 @@ test "a name without its quotes gets a word about them" {
   expect remark_on("engine\nvia Upper Moravia")
     == "Pardon me, but \"Moravia\" doesn't go with \"via\". May I offer you one of these: mirrors, shrinks, grows, turns, rattles?{on_quotes}"
   expect remark_on("engine\nsleeper Morpheus\nvia A")
-    == "Pardon me, but \"Morpheus\" doesn't go with \"sleeper\". May I offer you one of these: long, bend, size, ink?{on_quotes}"
+    == "Pardon me, but \"Morpheus\" doesn't go with \"sleeper\". May I offer you one of these: long, bend, size, ink, like?{on_quotes}"
   expect remark_on("engine\nsleeper lnog 80\nvia A").ends_with("Might you have meant \"long\"?")
 }
 
@@ -121,6 +121,11 @@ test "each problem has its own remark" {
     ("via", "Pardon me, but I need a name for the timetable here."),
     ("via \"Far", "Excuse me, but this name has been left open."),
     ("via A\u{7}", "Forgive me, but this name is smudged."),
+    (
+      "engine\nmail like",
+      "Pardon me, but \"like\" is expecting a carriage's name in double quotes.",
+    ),
+    ("engine\nmail like \"A\"", "Pardon me, but I can't find a carriage called \"A\"."),
     ("via A", "Good evening. I can't find a train here."),
     ("mail", "I'm sorry, but \"mail\" has nothing to pull it."),
     ("engine\nengine", "I'm sorry, but we run with a single engine."),

@@ -17,6 +17,8 @@ pub type Problem =
   | missing_name
   | unclosed_name
   | smudged_name
+  | missing_lender
+  | unknown_lender
   | no_train
   | engine_not_first
   | second_engine
@@ -38,12 +40,14 @@ spec fn has_no_words(source: Str) -> Bool {
 
 fn mistake(word: Word, problem: Problem) -> Mistake { Mistake { word, problem } }
 
-// The words that may follow the start of a line. Each takes a number in its range, but `mirrors`.
+// The words that may follow the start of a line. Each takes a number in its range, but `mirrors`,
+// which takes nothing, and `like`, which takes a name.
 table Setting | low: F64   | high: F64 {
   long        | 0          | 1_000_000
   bend        | -360       | 360
   size        | 0          | 1_000_000
   ink         | 0          | 100
+  like        | 0          | 0
   mirrors     | 0          | 0
   shrinks     | 0          | 100
   grows       | 0          | 1_000_000
@@ -57,14 +61,17 @@ table Setting | low: F64   | high: F64 {
 
 // The engine's stroke is always straight and always shows.
 const engine_settings: List<Setting> = [:long, :size]
-const carriage_settings: List<Setting> = [:long, :bend, :size, :ink]
+const carriage_settings: List<Setting> = [:long, :bend, :size, :ink, :like]
 const customs: List<Setting> = [:mirrors, :shrinks, :grows, :turns, :rattles]
 const departure_settings: List<Setting> = [:x, :y, :facing, :scale]
 
 // Drawing squares its distances, which would overflow not far past this much growth.
 const greatest_zoom = 1e100
 
-data Given { setting: Setting, word: Word, value: F64 }
+// The name that follows `like`, and the word that it's written as.
+data Lender { name: Text, word: Word }
+
+data Given { setting: Setting, word: Word, value: F64, lender: Lender? = none }
 
 fn value_of(given: [Given], setting: Setting) -> F64? {
   given.first_where(each => each.setting == setting)?.value
@@ -78,6 +85,12 @@ fn read_number(word: Word, setting: Setting) -> F64 {
   }
 
   value
+}
+
+fn read_lender(like: Word, rest: [Word]) -> Lender {
+  word = rest.first() else fail mistake(like, :missing_lender)
+  if not word.is_quoted() { fail mistake(like, :missing_lender) }
+  Lender { name: read_name(word), word }
 }
 
 // With `could_start_with_name`, the first word stands where a name's quotes may have been left off.
@@ -111,9 +124,17 @@ fn read_settings(
     if setting == :mirrors {
       given.push(Given { setting, word, value: 0 })
       at += 1
+    } else if setting == :like {
+      given.push(Given { setting, word, value: 0, lender: read_lender(word, words[at + 1..]) })
+      at += 2
     } else {
       number = words.get(at + 1) else fail mistake(word, :missing_number)
-      if Setting.from_name(number.text) is not none { fail mistake(word, :missing_number) }
+
+      // On a line that can't have it, `like` is a word like any other.
+      if Setting.from_name(number.text) is some(next) and (next != :like or allowed.has(next)) {
+        fail mistake(word, :missing_number)
+      }
+
       given.push(Given { setting, word, value: read_number(number, setting) })
       at += 2
     }
@@ -172,7 +193,7 @@ fn read_stop(via: Word, words: [Word]) -> Stop {
   Stop { country, name: name_word, growth: given.first_where(each => each.setting == :grows)?.word }
 }
 
-fn read_carriage(stock: Stock, head: Word, words: [Word]) -> Carriage {
+fn read_carriage(stock: Stock, head: Word, words: [Word], ahead: [Carriage]) -> Carriage {
   claim if succeeds {
     result.act.stock == stock and describes_carriage(texts_of(words), result)
   }
@@ -190,7 +211,12 @@ fn read_carriage(stock: Stock, head: Word, words: [Word]) -> Carriage {
   prove identical(value_of(given, :size), number_after(settings, "size"))
   prove identical(value_of(given, :ink), number_after(settings, "ink"))
 
-  usual = Act.standard(stock)
+  usual = match given.first_where(each => each.setting == :like)?.lender {
+    some(lender) => ahead.first_where(each => each.name == lender.name)?.act
+      else fail mistake(lender.word, :unknown_lender)
+    none => Act.standard(stock)
+  }
+
   act = Act {
     stock,
     long: value_of(given, :long) else usual.long,
@@ -255,7 +281,7 @@ fn Draft.add_line(edit self, head: Word, rest: [Word]) {
     if @train.size == longest_train { fail mistake(head, :too_long) }
     if @train.is_empty() and stock != :engine { fail mistake(head, :engine_not_first) }
     if not @train.is_empty() and stock == :engine { fail mistake(head, :second_engine) }
-    @train.push(read_carriage(stock, head, rest))
+    @train.push(read_carriage(stock, head, rest, @train))
     @last_carriage = head
   } else if head.text == "via" {
     @stops.push(read_stop(head, rest))

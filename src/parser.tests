@@ -196,3 +196,41 @@ test "each number is accepted at the ends of its range, and blamed just past the
   expect blame("{start} {each(low, high)}").1 is none
   expect is_blamed("{start} [{each(low - 0.01, high + 0.01)}]", :out_of_range(setting, low, high))
 }
+
+test "a carriage borrows what its own line doesn't give, and keeps its kind and its lack of a name" {
+  line = each(`like "A" size 9 ink 8`, `size 9 like "A" ink 8`, `size 9 ink 8 like" A "`)
+  journey = parse("engine\nsleeper \"A\" long 7 size 1\ntank {line}\nvia B")
+  expect journey.train[2]
+    == Carriage { act: Act { stock: :tank, long: 7, bend: 60, size: 9, ink: 8 }, line: 3 }
+}
+
+test "a named engine lends its length and size, with no bend and full ink" {
+  expect parse("engine \"A\" long 7\nsleeper like \"A\"\nvia B").train[1].act
+    == Act { stock: :sleeper, long: 7, bend: 0, size: 5, ink: 100 }
+}
+
+test "a badly written `like` is blamed on the exact word" {
+  (line, problem) = each(
+    (`[like]`, Problem.missing_lender),
+    (`[like] A`, Problem.missing_lender),
+    (`[like] size 5`, Problem.missing_lender),
+    (`[like] like "A"`, Problem.missing_lender),
+    (`[like] # "A"`, Problem.missing_lender),
+    (`like "A" size 5 [like] "A"`, Problem.said_twice),
+    (`like "A" [like]`, Problem.said_twice),
+    (`like ["a"]`, Problem.unknown_lender),
+    (`like ["1"]`, Problem.unknown_lender),
+    (`like ["Kent"]`, Problem.unknown_lender),
+    (`like ["A]`, Problem.unclosed_name),
+    (`like [""]`, Problem.missing_name),
+    (`[size] like "A"`, Problem.missing_number),
+  )
+
+  expect is_blamed("engine \"A\"\ntank {line}\nvia \"Kent\"", problem)
+}
+
+test "`like` means nothing to the engine, a country or the departure" {
+  expect is_blamed(`engine [like] "A"`, :unknown_setting("engine", ["long", "size"], true))
+  expect is_blamed("{each("engine long", "via A turns", "from x")} [like]", :not_a_number)
+  expect blame("train like\nengine \"like\"\nvia like").1 is none
+}
