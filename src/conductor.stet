@@ -66,6 +66,8 @@ fn remark(mistake: Mistake) -> Text {
     :smudged_name => "Forgive me, but this name is smudged. Would you write it in UTF-8, with no control characters?"
     :missing_lender => "Pardon me, but {word} is expecting a carriage's name in double quotes. Would you put one after it?"
     :unknown_lender => "Pardon me, but I can't find a carriage called {word}. Would you check the name, capitals and all?"
+    :like_itself => "Forgive me, but being like {word} makes this carriage like itself. Would you give it settings of its own instead?"
+    :lender_behind => "I'm sorry, but {word} is further back, and a carriage may only borrow from one ahead of it. Would you move {word} forward, or write the numbers out?"
     :no_train => "Good evening. I can't find a train here. Might we begin with the word \"engine\"?"
     :engine_not_first =>
       "I'm sorry, but {word} has nothing to pull it. Would you put an \"engine\" in front?"

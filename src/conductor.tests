@@ -126,6 +126,11 @@ test "each problem has its own remark" {
       "Pardon me, but \"like\" is expecting a carriage's name in double quotes.",
     ),
     ("engine\nmail like \"A\"", "Pardon me, but I can't find a carriage called \"A\"."),
+    (
+      "engine\nmail \"A\" like \"A\"",
+      "Forgive me, but being like \"A\" makes this carriage like itself.",
+    ),
+    ("engine\nmail like \"A\"\ntank \"A\"\nvia B", "I'm sorry, but \"A\" is further back,"),
     ("via A", "Good evening. I can't find a train here."),
     ("mail", "I'm sorry, but \"mail\" has nothing to pull it."),
     ("engine\nengine", "I'm sorry, but we run with a single engine."),

@@ -1,5 +1,5 @@
 // Reads a program, or finds its first mistake and the word that's to blame.
-part grammar
+part grammar, lenders
 
 import ./journey { Act, Carriage, Country, Departure, Journey, Stock, longest_train }
 import ./travel
@@ -19,6 +19,8 @@ pub type Problem =
   | smudged_name
   | missing_lender
   | unknown_lender
+  | like_itself
+  | lender_behind
   | no_train
   | engine_not_first
   | second_engine
@@ -68,14 +70,13 @@ const departure_settings: List<Setting> = [:x, :y, :facing, :scale]
 // Drawing squares its distances, which would overflow not far past this much growth.
 const greatest_zoom = 1e100
 
-// The name that follows `like`, and the word that it's written as.
-data Lender { name: Text, word: Word }
-
 data Given { setting: Setting, word: Word, value: F64, lender: Lender? = none }
 
 fn value_of(given: [Given], setting: Setting) -> F64? {
   given.first_where(each => each.setting == setting)?.value
 }
+
+fn lender_of(given: [Given]) -> Lender? { given.first_where(each => each.setting == :like)?.lender }
 
 fn read_number(word: Word, setting: Setting) -> F64 {
   value = word.text.to_float() else fail mistake(word, :not_a_number)
@@ -85,12 +86,6 @@ fn read_number(word: Word, setting: Setting) -> F64 {
   }
 
   value
-}
-
-fn read_lender(like: Word, rest: [Word]) -> Lender {
-  word = rest.first() else fail mistake(like, :missing_lender)
-  if not word.is_quoted() { fail mistake(like, :missing_lender) }
-  Lender { name: read_name(word), word }
 }
 
 // With `could_start_with_name`, the first word stands where a name's quotes may have been left off.
@@ -193,9 +188,11 @@ fn read_stop(via: Word, words: [Word]) -> Stop {
   Stop { country, name: name_word, growth: given.first_where(each => each.setting == :grows)?.word }
 }
 
-fn read_carriage(stock: Stock, head: Word, words: [Word], ahead: [Carriage]) -> Carriage {
+// Only a carriage that's `ahead` may lend, or changing it would alter what was drawn before it. If
+// the line needs a setting from any other, the name after `like` is returned too, to be blamed.
+fn read_carriage(stock: Stock, head: Word, words: [Word], ahead: [Carriage]) -> (Carriage, Word?) {
   claim if succeeds {
-    result.act.stock == stock and describes_carriage(texts_of(words), result)
+    result.0.act.stock == stock and describes_carriage(texts_of(words), result.0)
   }
 
   is_named = words.first() is some(first) and first.is_quoted()
@@ -211,12 +208,14 @@ fn read_carriage(stock: Stock, head: Word, words: [Word], ahead: [Carriage]) -> 
   prove identical(value_of(given, :size), number_after(settings, "size"))
   prove identical(value_of(given, :ink), number_after(settings, "ink"))
 
-  usual = match given.first_where(each => each.setting == :like)?.lender {
-    some(lender) => ahead.first_where(each => each.name == lender.name)?.act
-      else fail mistake(lender.word, :unknown_lender)
-    none => Act.standard(stock)
+  lender = lender_of(given)
+  lent = if lender is some(named) {
+    ahead.first_where(each => each.name == named.name)?.act
+  } else {
+    none
   }
 
+  usual = lent else Act.standard(stock)
   act = Act {
     stock,
     long: value_of(given, :long) else usual.long,
@@ -225,7 +224,9 @@ fn read_carriage(stock: Stock, head: Word, words: [Word], ahead: [Carriage]) -> 
     ink: value_of(given, :ink) else usual.ink,
   }
 
-  Carriage { act, name, line: head.line }
+  borrows = carriage_settings.any(setting => value_of(given, setting) is none)
+  unmet = if borrows and lent is none { lender?.word } else { none }
+  (Carriage { act, name, line: head.line }, unmet)
 }
 
 fn read_departure(head: Word, words: [Word]) -> Departure {
@@ -253,6 +254,7 @@ data Draft {
   departure: Departure? = none,
   train: List<Carriage> = [],
   last_carriage: Word? = none,
+  unmet_lender: Word? = none,  // The first that was needed, and wasn't ahead of its borrower.
   stops: List<Stop> = [],
 }
 
@@ -281,7 +283,9 @@ fn Draft.add_line(edit self, head: Word, rest: [Word]) {
     if @train.size == longest_train { fail mistake(head, :too_long) }
     if @train.is_empty() and stock != :engine { fail mistake(head, :engine_not_first) }
     if not @train.is_empty() and stock == :engine { fail mistake(head, :second_engine) }
-    @train.push(read_carriage(stock, head, rest, @train))
+    (carriage, unmet) = read_carriage(stock, head, rest, @train)
+    @train.push(carriage)
+    if @unmet_lender is none { @unmet_lender = unmet }
     @last_carriage = head
   } else if head.text == "via" {
     @stops.push(read_stop(head, rest))
@@ -369,6 +373,7 @@ pub fn parse(source: Str) -> Journey {
     head = on_line.first() else continue
     if first_word is none { first_word = head }
     draft.add_line(head, on_line[1..]) catch found {
+      check_lenders(source, found.word)
       if found.problem == :too_long {
         prove is_carriage_line(line) and carriage_lines(source.lines()[..index]).size == 1000
         check_route_above(source, head)
@@ -380,9 +385,11 @@ pub fn parse(source: Str) -> Journey {
     prove texts_of(on_line[1..]) == spellings(line)[1..]
   }
 
+  check_lenders(source, none)
   last_carriage = draft.last_carriage else fail mistake(first_word else no_word, :no_train)
   if draft.stops.is_empty() { fail mistake(last_carriage, :no_route) }
   check_route(draft.stops, draft.train.size)
+  if draft.unmet_lender is some(word) { fail mistake(word, :lender_behind) }
   Journey {
     title: draft.title else "The Night Train",
     departure: draft.departure else Departure {},

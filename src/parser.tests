@@ -234,3 +234,45 @@ test "`like` means nothing to the engine, a country or the departure" {
   expect is_blamed("{each("engine long", "via A turns", "from x")} [like]", :not_a_number)
   expect blame("train like\nengine \"like\"\nvia like").1 is none
 }
+
+// A program with these lines between its engine and its route.
+fn coupled(lines: [Str]) -> Text { "engine\n{lines.join("\n")}\nvia Kent" }
+
+test "a carriage that's like itself is blamed on the circle's first line, and not on the way in" {
+  lines: List<Str> = each(
+    [`mail "A" like ["A"]`],
+    [`mail "A" like ["A"]`, `mail "A"`],
+    [`mail "A" like ["A"] long 1 bend 2 size 3 ink 4`],
+    [`mail "A" like ["C"]`, `mail "B" like "A"`, `mail "C" like "B"`],
+    [`tank like "B"`, `mail "A" like ["B"]`, `mail "B" like "A"`],
+    [`mail "A" like ["C"]`, `mail "B" like "B"`, `mail "C" like "A"`],
+  )
+
+  expect is_blamed(coupled(lines), :like_itself)
+}
+
+expect blame(coupled([`mail "A"`, `tank "A" like "A"`])).1 is none
+
+test "a carriage may name one behind it just if it borrows nothing" {
+  own = [each("long 1", ""), each("bend 2", ""), each("size 3", ""), each("ink 4", "")]
+  line = "tank {own.join(" ")}"
+  if own.has("") {
+    expect is_blamed(coupled(["{line} like [\"A\"]", `coal like "A"`, `mail "A"`]), :lender_behind)
+  } else {
+    expect parse(coupled(["{line} like \"A\"", `mail "A"`])) == parse(coupled([line, `mail "A"`]))
+  }
+}
+
+test "a missing lender or a circle takes its turn among other mistakes" {
+  (name, problem) = each(("Nobody", Problem.unknown_lender), ("A", Problem.like_itself))
+  after = each(" size far", "\noops", "\nvia B\nvia C", "\nmail".repeat(1000))
+  expect is_blamed(coupled(["mail \"A\" like [\"{name}\"]{after}"]), problem)
+  expect is_blamed(coupled(["mail \"A\" size [far] like \"{name}\""]), :not_a_number)
+  expect is_blamed(coupled(["mail size [far]", "mail \"A\" like \"{name}\""]), :not_a_number)
+}
+
+test "a lender isn't called missing because a mistake comes before it, or is on its line" {
+  expect is_blamed(coupled([`tank like "A"`, "mail [size]", `mail "A"`]), :missing_number)
+  expect is_blamed(coupled([`tank like "A"`, `mail "A" [like]`]), :missing_lender)
+  expect is_blamed(coupled([`tank like "A"`, "mail\n".repeat(998), `[mail] "A"`]), :too_long)
+}
