@@ -22,7 +22,9 @@ fn edit_distance(typed: [u8], known: [u8]) -> Int {
 
 fn likely_meant(typed: Str, choices: [Text]) -> Text? {
   lower = typed.lower_ascii()
-  closest = try choices.min_by(choice => edit_distance(lower, choice))
+
+  // "ink" never wins a tie. It's as close to "liek" as "like" is, and too short to be offered.
+  closest = try choices.min_by(choice => (edit_distance(lower, choice), choice == "ink"))
   if edit_distance(lower, closest) <= min(closest.size / 2, 2) { closest } else { none }
 }
 

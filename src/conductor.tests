@@ -38,6 +38,12 @@ expect remark_on("engine colour 5").ends_with("one of these: long, size?{on_quot
 expect remark_on("train Night Owl").ends_with("travels in double quotes.")
 expect remark_on("engine\nvia A\nvia B").contains("after 1 country, before \"B\"")
 
+test "a slip for `like` is recognized, and those for other settings still are" {
+  (typed, meant) =
+    each(("lik", "like"), ("Like", "like"), ("liek", "like"), ("lize", "size"), ("link", "ink"))
+  expect remark_on("engine\nmail {typed}").ends_with("Might you have meant \"{meant}\"?")
+}
+
 test "a note doesn't offer the very word that it refuses" {
   expect not remark_on("\"engine\"").contains("Might you have meant \"engine\"?")
 }
