@@ -1,4 +1,4 @@
-import ./programs { Cars, Lands }
+import ./programs { Car, Cars, Lands }
 
 const sample = """
   train "The Owl"  # A comment.
@@ -275,4 +275,77 @@ test "a lender isn't called missing because a mistake comes before it, or is on 
   expect is_blamed(coupled([`tank like "A"`, "mail [size]", `mail "A"`]), :missing_number)
   expect is_blamed(coupled([`tank like "A"`, `mail "A" [like]`]), :missing_lender)
   expect is_blamed(coupled([`tank like "A"`, "mail\n".repeat(998), `[mail] "A"`]), :too_long)
+}
+
+// With so few names, twins, chains and circles are common.
+type Tag = ash | elm | oak
+data Borrower { car: Car, name: Tag?, like: Tag?, is_like_first: Bool }
+type Borrowers = List<Borrower> where it.size <= 6
+
+fn Borrower.line(self, is_marked: Bool = false) -> Text {
+  kind = @car.kind().name
+  own = Car { ..@car, is_named: false }.line()
+  settings = own.trim_end().trim_prefix(kind)
+  name = @name.map(tag => " \"{tag}\"") else ""
+  like = @like.map(tag => if is_marked { " like [\"{tag}\"]" } else { " like \"{tag}\"" }) else ""
+  if @is_like_first { "{kind}{name}{like}{settings}" } else { "{kind}{name}{settings}{like}" }
+}
+
+// The model follows the ticket's words: a carriage, its lender anywhere in the train, and so on.
+fn chain_from(train: [Borrower], start: Int) -> List<Int> {
+  var chain: List<Int> = [start]
+  for _ in train {
+    wanted = train[chain[chain.size - 1]].like else break
+    chain.push(train.find_where(each => each.name == wanted) else break)
+  }
+
+  chain
+}
+
+fn due_mistake(train: [Borrower]) -> (Int, Problem)? {
+  for at, each in train {
+    lenders = chain_from(train, at)[1..]
+    if each.like is not none and lenders.is_empty() { return (at, :unknown_lender) }
+    if lenders.has(at) { return (at, :like_itself) }
+  }
+
+  for at, each in train {
+    Car { long, bend, size, ink, .. } = each.car
+    borrows = long is none or bend is none or size is none or ink is none
+    if borrows and chain_from(train, at).get(1) is some(lender) and lender > at {
+      return (at, :lender_behind)
+    }
+  }
+
+  none
+}
+
+fn written_out(train: [Borrower], at: Int) -> Text {
+  chain = chain_from(train, at).map(place => train[place].car)
+  root = chain[chain.size - 1].kind()
+  var line = "{train[at].car.kind().name} {train[at].name.map(tag => "\"{tag}\"") else ""}"
+  said = chain.map(car => car.line()).join("")
+    + "long {root.long} bend {root.bend} size {root.size} ink 100"
+  for setting in ["long", "bend", "size", "ink"] {
+    nearest = said.cut_text(setting).1?.words().first() else panic("the defaults have it")
+    line += " {setting} {nearest}"
+  }
+
+  line
+}
+
+// Each mistake is mended in turn, so that every generated train runs in the end.
+test "a train with `like` is blamed as the model says, or is the train with its numbers written out" (
+  borrowers: Borrowers,
+) {
+  var train = copy borrowers[..]
+  while due_mistake(train) is some((wrong, problem)) {
+    marked = List.filled_by(train.size, at => train[at].line(is_marked: at == wrong))
+    expect is_blamed(coupled([marked.join("\n")]), problem)
+    train[wrong].like = none
+  }
+
+  short = train.map(each => each.line()).join("\n")
+  long = List.filled_by(train.size, at => written_out(train, at)).join("\n")
+  expect parse(coupled([short])) == parse(coupled([long]))
 }
