@@ -1,20 +1,20 @@
 # A shell, coiled by a row of dining cars. Each one slips behind the one before it.
-# Try: turn every `dining` into `tank`, or put `mirrors` in Lorraine.
+# Try: give the Whorl `bend 8` to tighten the whole coil, or put `mirrors` in Lorraine.
 train "The Ammonite"
 from x 784 y 729 facing 285 scale 165
 
 engine long 22 size 2
-dining long 25 bend 7 size 98
-dining long 25 bend 7 size 96
-dining long 25 bend 7 size 94
-dining long 25 bend 7 size 92
-dining long 25 bend 7 size 90
-dining long 25 bend 7 size 88
-dining long 25 bend 7 size 86
-dining long 25 bend 7 size 84
-dining long 25 bend 7 size 82
-dining long 25 bend 7 size 80
-dining long 25 bend 7 size 78
+dining "Whorl" long 25 bend 7 size 98
+dining like "Whorl" size 96
+dining like "Whorl" size 94
+dining like "Whorl" size 92
+dining like "Whorl" size 90
+dining like "Whorl" size 88
+dining like "Whorl" size 86
+dining like "Whorl" size 84
+dining like "Whorl" size 82
+dining like "Whorl" size 80
+dining like "Whorl" size 78
 mail "Sand" size 210
 
 via Swabia

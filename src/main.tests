@@ -609,3 +609,23 @@ test "the edits that the dandelion suggests keep its ending in sight, alone or t
     .replace("long 130 bend 40", "long 130 {each("bend 40", bend)}")
   expect last_stroke_dots(edited) >= 8
 }
+
+const ammonite: [u8] = embed "../journeys/ammonite.train"
+
+test "the ammonite is as if written out, and the edit that it suggests bends the whole coil"
+    with scenarios {
+  source = ammonite.utf8_lossy()
+  expect source.count("bend 7") == 1 and source.count("dining like \"Whorl\"") == 10
+
+  suggested = source.lines()[1].split('`').get(1) else panic("it suggests an edit")
+  bend = each("bend 7", suggested)
+  edited = source.replace("bend 7", bend)
+  written_out = edited.replace("like \"Whorl\"", "long 25 {bend}")
+  expect last_stroke_dots(edited) >= 8
+
+  options = each("", "--log", "--follow Whorl --until 01:30")
+  with_tool(() => {
+    stdout = run_command(options, input: written_out).stdout
+    expect run_command(options, input: edited) == CommandResult { stdout }
+  })
+}
