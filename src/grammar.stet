@@ -1,4 +1,5 @@
-// What a program's text means, as the README tells it. Each line is read by itself.
+// What a program's text means, as the README tells it. Each line is read by itself, but for what a
+// carriage borrows from those ahead of it.
 part of parser
 
 spec fn number_after(texts: [List<u8>], name: Str) -> F64? {
@@ -8,11 +9,20 @@ spec fn number_after(texts: [List<u8>], name: Str) -> F64? {
   number.to_float()
 }
 
-// `given` has the setting just if `texts` names it, and then has the number that follows it.
+spec fn name_after_like(texts: [List<u8>]) -> List<u8>? {
+  at = try texts.find("like".bytes)
+  name_in(try texts.get(at + 1))
+}
+
+// `given` has the setting just if `texts` names it, and then has the number or name that follows
+// it.
 spec fn is_read(given: [Given], texts: [List<u8>], setting: Setting) -> Bool {
   match given.first_where(each => each.setting == setting) {
-    some(found) => texts.has(setting.name.bytes)
-      and (setting == :mirrors or identical(number_after(texts, setting.name), found.value))
+    some(found) => texts.has(setting.name.bytes) and match setting {
+      :mirrors => true
+      :like => found.lender is some(lender) and name_after_like(texts) == lender.name.bytes
+      else => identical(number_after(texts, setting.name), found.value)
+    }
     none => not texts.has(setting.name.bytes)
   }
 }
@@ -21,22 +31,35 @@ spec fn name_in(text: [u8]) -> [u8] {
   if text.size >= 2 and text[0] == '"' { text[1..text.size - 1].trim() } else { text.trim() }
 }
 
+spec fn lent_by(ahead: [Carriage], name: [u8]) -> Act? {
+  ahead.first_where(carriage => carriage.name is some(own) and own.bytes == name)?.act
+}
+
+// Each number is the line's own, or else `usual`'s. If there's no `usual`, the line gives them all.
+spec fn has_settings(settings: [List<u8>], usual: Act?, act: Act) -> Bool {
+  identical(number_after(settings, "long") else usual?.long, act.long)
+    and identical(number_after(settings, "bend") else usual?.bend, act.bend)
+    and identical(number_after(settings, "size") else usual?.size, act.size)
+    and identical(number_after(settings, "ink") else usual?.ink, act.ink)
+}
+
 // In the next three, `texts` is the words after the line's first.
-spec fn describes_carriage(texts: [List<u8>], carriage: Carriage) -> Bool {
+spec fn describes_carriage(texts: [List<u8>], ahead: [Carriage], carriage: Carriage) -> Bool {
   opaque
 
   is_named = texts.size > 0 and texts[0].starts_with("\"")
   settings = if is_named { texts[1..] } else { texts }
-  act = carriage.act
+  stock = carriage.act.stock
+  usual: Act? = match name_after_like(settings) {
+    some(lender) => lent_by(ahead, lender)
+    none => Act { stock, long: stock.long, bend: stock.bend, size: stock.size, ink: 100 }
+  }
+
   (if is_named {
     carriage.name is some(name) and name.bytes == name_in(texts[0])
   } else {
     carriage.name is none
-  })
-    and identical(act.long, number_after(settings, "long") else act.stock.long)
-    and identical(act.bend, number_after(settings, "bend") else act.stock.bend)
-    and identical(act.size, number_after(settings, "size") else act.stock.size)
-    and identical(act.ink, number_after(settings, "ink") else 100)
+  }) and has_settings(settings, usual, carriage.act)
 }
 
 spec fn describes_country(texts: [List<u8>], country: Country) -> Bool {
@@ -82,8 +105,9 @@ spec fn lines_of(lines: [Str], keyword: Str) -> List<Str> {
   lines.filter(line => begins_with(line, keyword))
 }
 
-spec fn is_carriage_on(line: Str, carriage: Carriage) -> Bool {
-  begins_with(line, carriage.act.stock.name) and describes_carriage(after_keyword(line), carriage)
+spec fn is_carriage_on(line: Str, ahead: [Carriage], carriage: Carriage) -> Bool {
+  begins_with(line, carriage.act.stock.name)
+    and describes_carriage(after_keyword(line), ahead, carriage)
 }
 
 spec fn is_country_on(line: Str, country: Country) -> Bool {
@@ -95,7 +119,8 @@ spec fn is_departure_on(line: Str, departure: Departure) -> Bool {
 }
 
 spec fn lists_train(lines: [Str], train: [Carriage]) -> Bool {
-  train.size == lines.size and every at, carriage in train { is_carriage_on(lines[at], carriage) }
+  train.size == lines.size
+    and every at, carriage in train { is_carriage_on(lines[at], train[..at], carriage) }
 }
 
 spec fn carriage_line_numbers(lines: [Str]) -> List<Int> {
@@ -127,7 +152,8 @@ spec fn Draft.is_read_from(self, lines: [Str]) -> Bool {
 
   vias = lines_of(lines, "via")
   froms = lines_of(lines, "from")
-  lists_train(carriage_lines(lines), @train)
+  @train.size == carriage_lines(lines).size
+    and (if @unmet_lender is none { lists_train(carriage_lines(lines), @train) })
     and @stops.size == vias.size
     and (every at, stop in @stops { is_country_on(vias[at], stop.country) })
     and match @departure {
@@ -144,9 +170,11 @@ spec fn Draft.adds_to(self, before: Draft, keyword: [u8], texts: [List<u8>]) -> 
     @train.last() is some(last)
       and identical(@train, before.train + [last])
       and last.act.stock.name.bytes == keyword
-      and describes_carriage(texts, last)
+      and if @unmet_lender is none {
+        before.unmet_lender is none and describes_carriage(texts, before.train, last)
+      }
   } else {
-    identical(@train, before.train)
+    identical(@train, before.train) and @unmet_lender == before.unmet_lender
   }
 
   has_route = if keyword == "via".bytes {
@@ -184,6 +212,25 @@ pub spec fn swaps_carriages(
     and every line in added { is_carriage_line(line) }
 }
 
+// Nothing is borrowed from behind, so a train's first lines alone decide its first carriages.
+proof fn same_lines_same_carriages(lines: [Str], a: [Carriage], b: [Carriage]) {
+  require lists_train(lines, a), lists_train(lines, b)
+  decreases lines.size
+  claim every at in 0..lines.size { identical(a[at].act, b[at].act) and a[at].name == b[at].name }
+
+  if lines.size > 0 {
+    spec last = lines.size - 1
+    same_lines_same_carriages(lines[..last], a[..last], b[..last])
+    prove every name: List<u8> {
+      identical(lent_by(a[..last], name), lent_by(b[..last], name))
+    }
+
+    prove a[last].act.stock == b[last].act.stock
+    prove a[last].name == b[last].name
+    prove identical(a[last].act, b[last].act)
+  }
+}
+
 // Such an edit changes nothing that the carriages above it depend on.
 pub proof fn edits_stay_behind(
   before: Str,
@@ -204,4 +251,11 @@ pub proof fn edits_stay_behind(
   prove lines_of(before.lines(), "from") == lines_of(after.lines(), "from")
   prove carriage_lines(ahead).is_prefix_of(carriage_lines(before.lines()))
   prove carriage_lines(ahead).is_prefix_of(carriage_lines(after.lines()))
+
+  if parse(before) returns a {
+    if parse(after) returns b {
+      spec count = carriage_lines(ahead).size
+      same_lines_same_carriages(carriage_lines(ahead), a.train[..count], b.train[..count])
+    }
+  }
 }

@@ -25,6 +25,11 @@ fn lender_among(words: [Word]) -> Lender? {
 // `links` has the place of each carriage's lender. A circle that's longer than any train is left to
 // the note on the train's length.
 fn is_like_itself(links: [Size?], start: Size) -> Bool {
+  proved require start < links.size
+  proved require every link in links {
+    if link is some(next) { next < links.size }
+  }
+
   var place = start
   for _ in 0..longest_train {
     place = links[place] else return false
@@ -42,6 +47,11 @@ fn check_lenders(source: Str, blamed: Word?) {
   if not source.contains("like") { return }
   var places = Map<Text, Size>(), lenders = List<Lender?>()
   for index, line in source.lines() {
+    invariant every _, place in places { place < lenders.size }
+    invariant every each in lenders {
+      if each is some(lender) { lender.word.stands_in(source) }
+    }
+
     on_line = words.of_line(line, index + 1)
     head = on_line.first() else continue
     if Stock.from_name(head.text) is none { continue }

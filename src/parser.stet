@@ -97,7 +97,9 @@ fn read_settings(
 ) -> List<Given> {
   claim if fails Mistake(found) { words.has(found.word) and found.problem != :too_long }
   claim if succeeds {
-    every each in result { words.has(each.word) }
+    every each in result {
+      words.has(each.word) and if each.lender is some(lender) { words.has(lender.word) }
+    }
   }
 
   claim if succeeds {
@@ -192,7 +194,10 @@ fn read_stop(via: Word, words: [Word]) -> Stop {
 // the line needs a setting from any other, the name after `like` is returned too, to be blamed.
 fn read_carriage(stock: Stock, head: Word, words: [Word], ahead: [Carriage]) -> (Carriage, Word?) {
   claim if succeeds {
-    result.0.act.stock == stock and describes_carriage(texts_of(words), result.0)
+    result.0.act.stock == stock and match result.1 {
+      some(unmet) => words.has(unmet)
+      none => describes_carriage(texts_of(words), ahead, result.0)
+    }
   }
 
   is_named = words.first() is some(first) and first.is_quoted()
@@ -261,6 +266,7 @@ data Draft {
 // Every word that's been kept for a later note is in the program.
 spec fn Draft.quotes(self, source: Str) -> Bool {
   (if @last_carriage is some(word) { word.stands_in(source) })
+    and (if @unmet_lender is some(word) { word.stands_in(source) })
     and every stop in @stops { stop.stands_in(source) }
 }
 
