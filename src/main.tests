@@ -211,6 +211,29 @@ test "however the journey is given, it's never saved over, and any other file ma
   })
 }
 
+const savoy = "engine long 57 size 7\ndining long 15 size 10\nvia Savoy turns 13\n"
+
+fn is_refusal(result: CommandResult) -> Bool {
+  result.exit_code == 2 and result.stdout == "" and result.stderr.contains("would overwrite")
+}
+
+test "a journey that's edited on its way in isn't saved over" with scenarios {
+  with_tool(() => {
+    result = run_command("-o owl.train", input: owl.replace("40", "20"))
+    expect read_file("owl.train") == owl and is_refusal(result)
+  })
+}
+
+test "one journey's picture or log isn't saved over another journey" with scenarios {
+  other = "\u{feff}# Try a longer sleeper.\r\n\r\n  train \"The Little Owl\"\r\nengine\r\nsleeper\r\nvia Bohemia\r\n"
+  with_tool(() => {
+    write_file("owl.txt", other)
+    write_file("fern.train", savoy)
+    result = run_command("{each("", "--log")} -o owl.txt fern.train")
+    expect read_file("owl.txt") == other and is_refusal(result)
+  })
+}
+
 test "an empty file isn't taken for an empty journey" with scenarios {
   with_tool(() => {
     write_file("empty.svg", "")

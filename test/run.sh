@@ -20,4 +20,11 @@ code=0
 cmp owl.train kept.train
 [ "$code" = 2 ]
 
+code=0
+cat owl.train | "$PROGRAM" /dev/stdin -o owl.train > out 2> err || code=$?
+cmp owl.train kept.train
+[ "$code" = 2 ]
+[ ! -s out ]
+grep -q 'would overwrite' err
+
 "$PROGRAM" --help | grep -q usage
