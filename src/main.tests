@@ -1,5 +1,7 @@
 // These tests run the real main on a simulated machine.
-import server/scenarios { CommandResult, check_all_or_nothing, read_file, run_command, write_file }
+import server/scenarios {
+  CommandResult, check_all_or_nothing, read_file, read_file_bytes, run_command, write_file,
+}
 import ./programs { Car, Cars, Lands }
 
 const owl = "train \"Owl & <Co>\"\nengine\nsleeper\ndining\nmail\nvia Bohemia turns 40\n"
@@ -231,6 +233,55 @@ test "one journey's picture or log isn't saved over another journey" with scenar
     write_file("fern.train", savoy)
     result = run_command("{each("", "--log")} -o owl.txt fern.train")
     expect read_file("owl.txt") == other and is_refusal(result)
+  })
+}
+
+// What may stand above a file's first word. The byte 0xf6 isn't UTF-8.
+type Filler = blank(u8) | comment(u16) | smudged_comment | blank_lines(u16)
+type Fillers = List<Filler> where it.size <= 4
+
+fn Filler.line(self, ending: Str) -> List<u8> {
+  match self {
+    :blank(length) => concat([" \t".repeat(Int(length)), ending])
+    :comment(length) => concat(["# engine {"é".repeat(Int(length))}", ending])
+    :smudged_comment => concat([" #", [u8(0xf6)], ending])
+    :blank_lines(count) => concat([ending.repeat(Int(count))])
+  }
+}
+
+const beginnings: List<Text> = [
+  "train\"Owl\"\nengine\nvia A",
+  "\tfrom# here\nengine\nvia A\n",
+  "via\tA\nengine",
+  "engine\nvia A",
+  "  engine long 5\nmail\nvia A",
+  "sleeper\nengine\nvia A",
+  "\"engine\"\nvia A",
+  "",
+]
+
+// The command itself says which files are journeys, so this knows nothing of how they're told.
+test "no file that would run is saved over, wherever the input comes from" (
+  marks: u8,
+  fillers: Fillers,
+  has_returns: Bool,
+  choice: u8,
+  is_log: Bool,
+) with scenarios {
+  ending = if has_returns { "\r\n" } else { "\n" }
+  held = concat([
+    "\u{feff}".repeat(Int(marks) % 4),
+    fillers.flat_map(filler => filler.line(ending)),
+    beginnings[Int(choice) % beginnings.size].replace("\n", ending),
+  ])
+
+  with_tool(() => {
+    write_file("kept", held)
+    if run_command("kept --log").exit_code != 0 { return }
+    for operand in ["kept", "owl.train", "-", ""] {
+      result = run_command("{operand} -o kept {if is_log { "--log" } else { "" }}", input: savoy)
+      expect is_refusal(result) and read_file_bytes("kept") == held
+    }
   })
 }
 
