@@ -7,6 +7,8 @@
   gives all four of its own settings borrows nothing, and may name a carriage behind it.
 - **May the engine say `like`?** No. It "still takes only `long` and `size`", so the note is on `like`,
   and the engine's list of settings doesn't have the word.
+- **May `--out` replace a file that it can't read?** No, though "other files" are to be written as before.
+  It may hold a journey, so rule 15 wins, and the trouble with reading it is reported with exit code 2.
 - **What if the train and the list of countries differ in length?** A train of n vehicles performs
   n times, so that it always ends with the engine alone. A shorter list starts again from its top,
   and each of those borders still costs a carriage. A longer list is a mistake.
@@ -34,6 +36,8 @@
 13. A journey that runs with `like` gives exactly the picture and the log that it gives with the numbers
     written out.
 14. A mistake with `like` gets a note on the exact word, and never a hang or a crash.
+15. Saving never replaces a file that holds a journey which would run, however the command is given its
+    input.
 
 ## Other rules
 - A program's text has no greatest size, as the owner decided. It's read whole before any note is written.
@@ -66,8 +70,9 @@
 - Lines and discs never get too thin for the dots to show, however far the train shrinks. That takes
   in rings and stems. Specks, leaves, stars, peaks and inks below 4 may fade to nothing, without a word.
 - A name can't be blank, or hold control characters or bytes that aren't UTF-8.
-- `--out` never saves a picture or a log over the journey. If that came from standard input, any file
-  with exactly the same bytes is taken to be it.
+- `--out` never saves over the input, whatever its first word. If that came from standard input, any
+  file with exactly the same bytes is taken to be it.
+- `--out` goes by the file that a name leads to, so `-o /dev/stdout >> owl.train` is refused too.
 - A time has two digits on each side of its colon, and midnight is 00:00, so `1:30` and `24:00` are
   refused. If `--until` is repeated, only the last is read.
 - The timetable's times are rounded down to the minute, and `--until` goes by those. In a train of over
@@ -76,4 +81,5 @@
   is given without its quotes, and may begin with a dash. "Sleeper" and the like aren't names.
 - Grey dots lie beneath all the inked ones. A followed carriage's row is marked even if it's still to come.
 - Of several troubles, just the first is reported, in this order: a bad time, a journey that can't be
-  read or would be saved over, a mistake in it, and the first `--follow` that picks no carriage.
+  read, a file that mustn't be saved over, a mistake in the journey, and the first `--follow` that picks
+  no carriage.

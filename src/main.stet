@@ -10,6 +10,7 @@ import ./ending
 import ./framing
 import ./halftone
 import ./logbook
+import ./opening
 import ./page
 import ./parser
 import ./travel
@@ -35,10 +36,23 @@ const mistake_code: u8 = 1
 const trouble_code: u8 = 2
 
 // Standard input has no name, and may be a pipe, so its file is known by what it holds.
-fn would_overwrite(out: Path, input: Path?, written: [u8]) -> Bool {
+fn is_the_input(out: Path, input: Path?, written: [u8]) -> Bool {
   if input is some(path) { return io.is_same_file(path, out) }
   found = io.stat(out) else return false
   found.kind == :file and 0 < found.size == written.size and io.read(out) == written
+}
+
+// The input may have come from this file unseen, or -o may be a slip. A pipe or a device is never
+// read, and a file only as far as its first word, since it may be of any size.
+fn begins_like_a_journey(out: Path) -> Bool {
+  found = io.stat(out) else return false
+  if found.kind != :file or found.size == 0 { return false }
+  var file = io.reader(out), wanted = 1
+  loop {
+    is_whole = file.fill(wanted) < wanted
+    if opening.is_a_journeys(file.buffered(), is_whole) is some(answer) { return answer }
+    wanted = 2 * file.buffered().size
+  }
 }
 
 // A LogLine would leave a plain word unquoted, and escape what a carriage's name may well hold.
@@ -64,11 +78,14 @@ fn run(options: Options) -> u8 {
   input = options.journey?.path()
   out = options.out?.path()
   written = io.reader_or_stdin(input).read_all()
-  if out is some(path) and would_overwrite(path, input, written) {
-    return refuse("--out would overwrite the journey")
+  if out is some(path) {
+    if is_the_input(path, input, written) { return refuse("--out would overwrite the journey") }
+    if begins_like_a_journey(path) {
+      return refuse("--out would overwrite a file that begins like a journey")
+    }
   }
 
-  source = written.utf8_lossy().trim_prefix("\u{feff}")
+  source = opening.source_of(written)
   name = if input is some(path) { "{path}" } else { "(standard input)" }
   journey = parser.parse(source) catch mistake {
     io.print_error(conductor.note(name, source, mistake))

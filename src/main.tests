@@ -285,6 +285,40 @@ test "no file that would run is saved over, wherever the input comes from" (
   })
 }
 
+test "old pictures, old logs and other files are still replaced" with scenarios {
+  options = each("", "--log")
+  with_tool(() => {
+    write_file("j.train", savoy)
+    picture = run_command("j.train").stdout
+    log = run_command("j.train --log").stdout
+    wanted = run_command("j.train {options}").stdout
+    for held in [picture[..], log, "# engine\ntrains to try:\nengine\n", "# via", "\n", ""] {
+      write_file("notes.txt", held)
+      expect run_command("j.train {options} -o notes.txt") == CommandResult {}
+      expect read_file("notes.txt") == wanted
+    }
+  })
+}
+
+test "a half-written journey is kept too, and that's said in its turn among troubles"
+    with scenarios {
+  with_tool(() => {
+    write_file("draft", "via")
+    expect run_command("--until noon -o draft").stderr.contains("\"noon\"")
+    expect run_command("missing -o draft").stderr.contains("no such file")
+    expect is_refusal(run_command("-o draft", input: "oops"))
+    expect is_refusal(run_command("owl.train --follow 9 -o draft"))
+    expect read_file("draft") == "via"
+  })
+}
+
+test "the input isn't saved over even if it doesn't begin like a journey" with scenarios {
+  with_tool(() => {
+    write_file("bad.train", "mail")
+    expect is_refusal(run_command("{each("bad.train", "")} -o bad.train", input: "mail"))
+  })
+}
+
 test "an empty file isn't taken for an empty journey" with scenarios {
   with_tool(() => {
     write_file("empty.svg", "")

@@ -27,4 +27,15 @@ cmp owl.train kept.train
 [ ! -s out ]
 grep -q 'would overwrite' err
 
+# Looking for a journey mustn't wait on a pipe, or read all of a large file.
+mkfifo pipe
+timeout 60 cat pipe > piped.svg &
+timeout 60 "$PROGRAM" owl.train -o pipe
+wait
+cmp saved.svg piped.svg
+"$PROGRAM" owl.train -o /dev/null
+truncate -s 100G vast
+timeout 10 "$PROGRAM" owl.train -o vast
+cmp saved.svg vast
+
 "$PROGRAM" --help | grep -q usage

@@ -1,0 +1,20 @@
+// Reads a file's bytes as a program, and tells from its first word whether it may be a journey.
+import ./words
+
+pub fn source_of(written: [u8]) -> Text { written.utf8_lossy().trim_prefix("\u{feff}") }
+
+// This is more bytes than any keyword and the character after it.
+const telling_size = 16
+
+// `head` is the start of a file, or all of it if `is_whole`. Returns none if it's too soon to say.
+pub fn is_a_journeys(head: [u8], is_whole: Bool) -> Bool? {
+  source = source_of(head)
+  lines = source.lines()
+  for index, line in lines {
+    word = words.of_line(line, index + 1).first() else continue
+    may_be_cut = not is_whole and index == lines.size - 1 and line.size - word.start < telling_size
+    return if may_be_cut { none } else { word.text is "train" | "from" | "via" | "engine" }
+  }
+
+  if is_whole { false } else { none }
+}

@@ -1,0 +1,29 @@
+test "a file is told by its first word, and no start of it gives another answer" {
+  above = each("", "\u{feff}", "\u{feff}# via é\r\n \t\r\n\n  ")
+  (first, wanted) = each(
+    ("train\"Owl\"", true),
+    ("from#", true),
+    ("via", true),
+    ("engine", true),
+    ("engine\tlong", true),
+    ("engines", false),
+    ("engineé", false),
+    ("Engine", false),
+    ("\"engine\"", false),
+    ("sleeper", false),
+    ("<svg", false),
+    ("01:30 via", false),
+  )
+
+  below = each("", "\r\nengine", " and a good many words more")
+  held = "{above}{first}{below}"
+  expect is_a_journeys(held.bytes, is_whole: true) == wanted
+  for size in 0..=held.size {
+    expect (is_a_journeys(held.bytes[..size], is_whole: false) else wanted) == wanted
+  }
+}
+
+expect is_a_journeys("\n# engine\n", is_whole: true) == false
+
+// A file of one endless word needn't be read to its end.
+expect is_a_journeys([u8(0); 100], is_whole: false) == false
