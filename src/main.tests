@@ -687,6 +687,28 @@ test "a mistake with `like` gets a note on its word, and no picture" with scenar
   })
 }
 
+test "pasted spaces part words, but stay as they are in a quoted name" with scenarios {
+  source = """
+    from x 400 y 400 facing 70
+    engine long\u{202f}50 size 7\u{a0}
+    \u{a0}\u{a0}sleeper\u{3000}long 110 bend 70 size 20
+    via Bohemia\u{a0}mirrors
+    via\u{a0}"Upper\u{a0}Moravia" turns 25
+    """
+
+  log = """
+    01:30 Bohemia
+      No. 1 Engine, line 2: 34 shown, 0 hidden
+      No. 2 Sleeper, line 3: 108 shown, 3 hidden, most behind No. 1 at 01:30
+    06:00 Upper\u{a0}Moravia
+      No. 1 Engine, line 2: 31 shown, 4 hidden, most behind No. 2 at 01:30
+    Total: 173 shown
+
+    """
+
+  expect_log_of(source, "", log)
+}
+
 const journeys = embed "../journeys/"
 
 fn last_stroke_dots(source: Str) -> Int {

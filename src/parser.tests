@@ -33,6 +33,11 @@ test "every kind of line is read" {
   expect parse(sample.replace("\n", "\r\n")) == parse(sample)
 }
 
+test "a no-break space doesn't make a custom part of a country's name" {
+  expect parse("engine\nvia Bohemia\u{a0}mirrors").route
+    == [Country { name: "Bohemia", mirrors: true }]
+}
+
 // The source with brackets around the word that's blamed, and the problem.
 fn blame(source: Str) -> (Text, Problem?) {
   _ = parse(source) catch e {
