@@ -1,4 +1,5 @@
 import ./journey { Stock }
+import ./programs { Cars, Lands }
 import ./words
 
 fn note_on(source: Str) -> Text {
@@ -179,4 +180,40 @@ test "wherever a stray word is put, the note gives its place and underlines all 
     margin + line.replace("\t", " "),
     " ".repeat(margin.size + indent + name_width + 5) + "^".repeat(stray_width),
   ]
+}
+
+// The journey, which is all that the picture and the log depend on, or its note's place and remark.
+fn reading(source: Str) -> (Journey?, Text) {
+  journey = parser.parse(source) catch _ {
+    return (none, "{note_on(source).lines()[0]} {remark_on(source)}")
+  }
+
+  (journey, "")
+}
+
+test "no kind of space outside quotes changes the journey, or the place and remark of a note" (
+  cars: Cars,
+  lands: Lands,
+  choices: List<u8>,
+  slip: (u8, u8)?,
+) {
+  route = programs.route(lands.first_items(cars.size + 1))
+  source = """
+      train "A\u{a0}B\u{3000}" # a b
+    \u{20}
+    from  x 5 y 6\u{20}
+     engine "É" long 7
+    tank like "É"
+    {programs.train(cars)} via Bohemia mirrors
+    {route}
+    """
+
+  var parts = source.split(' ').map(part => "{part}")
+  if slip is some((place, kind)) {
+    parts.insert(Int(place) % parts.size, ["oops", "like", "size", "7", "#"][Int(kind) % 5])
+  }
+
+  plain = parts.join(" ")
+  expect slip is not none or reading(plain).0?.title == "A\u{a0}B\u{3000}"
+  expect reading(programs.respaced(plain, choices)) == reading(plain)
 }

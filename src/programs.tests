@@ -1,4 +1,5 @@
 // Writes valid programs from generated values, for the tests of other modules.
+import unicode
 import ./journey { Stock }
 
 pub data Car { stock: Stock, long: u8?, bend: i8?, size: u8?, ink: u8?, is_named: Bool }
@@ -44,4 +45,32 @@ pub fn route(lands: [Land]) -> Text {
   }
 
   lines
+}
+
+pub fn unicode_spaces() -> List<Char> {
+  ranges = unicode.category_ranges("Zs") else panic("it's a category")
+  var spaces = List<Char>()
+  for range in ranges.chunks(2) {
+    for code in range[0]..=range[1] { spaces.push(Char.of(u32(code)) else panic("it's a space")) }
+  }
+
+  spaces
+}
+
+// Changes the plain spaces outside quotes for the kinds that `choices` pick, in turn.
+pub fn respaced(source: Str, choices: [u8]) -> Text {
+  spaces = unicode_spaces()
+  var changed = "", is_quoted = false, count = 0
+  for character in source.chars {
+    if character == '"' { is_quoted = not is_quoted }
+    if character == '\n' { is_quoted = false }
+    if character == ' ' and not is_quoted and not choices.is_empty() {
+      changed.push_char(spaces[Int(choices[count % choices.size]) % spaces.size])
+      count += 1
+    } else {
+      changed.push_char(character)
+    }
+  }
+
+  changed
 }
