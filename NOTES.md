@@ -38,13 +38,16 @@
 14. A mistake with `like` gets a note on the exact word, and never a hang or a crash.
 15. Saving never replaces a file that holds a journey which would run, however the command is given its
     input.
+16. Changing a plain space outside quotes for another kind never changes the picture, the log, or the
+    line and column of a note.
 
 ## Other rules
 - A program's text has no greatest size, as the owner decided. It's read whole before any note is written.
 - Only a program's first mistake is reported, and then nothing is printed or saved. A route that's
   too long or overgrown is judged against the whole train as written, and only comes before the note on
   the 1,001st vehicle if it's blamed on an earlier line.
-- The name after `like` is read like any other: spaces at its ends don't count, and one that's blank,
+- A note shows a pasted space as it was written, and its underline allows for a wide one.
+- The name after `like` is read like any other: plain spaces at its ends don't count, and one that's blank,
   smudged or left open gets the usual note, on the name. In `size like "A"`, it's `size` that lacks a number.
 - A name that no carriage has, and a carriage that's like itself, are judged against the whole train as
   written. Among other mistakes, they take the turn that a misspelling of that word would.

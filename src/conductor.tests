@@ -28,6 +28,15 @@ test "the underline allows for tabs, accents and wide letters" {
   ]
 }
 
+test "a wide space is one column, and the underline still stands beneath its word" {
+  expect note_on("\u{a0}engine\u{3000}oops").lines()[..4] == [
+    "owl.train:1:9: a note from the conductor",
+    "",
+    "  1 | \u{a0}engine\u{3000}oops",
+    "               ^^^^",
+  ]
+}
+
 test "a note doesn't pass on control characters" {
   expect not note_on("\u{1b}[31m # \u{7}").chars.any(c => c is '\u{1b}' | '\u{7}')
 }

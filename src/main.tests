@@ -242,7 +242,7 @@ type Fillers = List<Filler> where it.size <= 4
 
 fn Filler.line(self, ending: Str) -> List<u8> {
   match self {
-    :blank(length) => concat([" \t".repeat(Int(length)), ending])
+    :blank(length) => concat([" \t\u{a0}\u{2003}".repeat(Int(length)), ending])
     :comment(length) => concat(["# engine {"é".repeat(Int(length))}", ending])
     :smudged_comment => concat([" #", [u8(0xf6)], ending])
     :blank_lines(count) => concat([ending.repeat(Int(count))])
@@ -255,6 +255,7 @@ const beginnings: List<Text> = [
   "via\tA\nengine",
   "engine\nvia A",
   "  engine long 5\nmail\nvia A",
+  "\u{3000}engine\u{a0}long 5\nvia A",
   "sleeper\nengine\nvia A",
   "\"engine\"\nvia A",
   "",

@@ -1,11 +1,12 @@
 test "a file is told by its first word, and no start of it gives another answer" {
-  above = each("", "\u{feff}", "\u{feff}# via é\r\n \t\r\n\n  ")
+  above = each("", "\u{feff}", "\u{feff}# via é\r\n \t\r\n\n  ", "\u{a0}\n{"\u{3000}".repeat(8)}")
   (first, wanted) = each(
     ("train\"Owl\"", true),
     ("from#", true),
     ("via", true),
     ("engine", true),
     ("engine\tlong", true),
+    ("engine\u{202f}long", true),
     ("engines", false),
     ("engineé", false),
     ("Engine", false),
