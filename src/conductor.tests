@@ -54,6 +54,16 @@ test "a slip for `like` is recognized, and those for other settings still are" {
   expect remark_on("engine\nmail {typed}").ends_with("Might you have meant \"{meant}\"?")
 }
 
+test "`like` isn't guessed without a name to follow it, or taken for a slip itself" {
+  (source, settings) = each(
+    ("engine\nsleeper Alice\nvia A\n", "long, bend, size, ink, like"),
+    ("engine\ndining ikn 4\nvia A\n", "long, bend, size, ink, like"),
+    ("engine like \"W\"\ndining \"W\"\nvia A\n", "long, size"),
+  )
+
+  expect remark_on(source).ends_with("\". May I offer you one of these: {settings}?{on_quotes}")
+}
+
 test "a note doesn't offer the very word that it refuses" {
   expect not remark_on("\"engine\"").contains("Might you have meant \"engine\"?")
 }
