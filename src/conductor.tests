@@ -64,6 +64,46 @@ test "`like` isn't guessed without a name to follow it, or taken for a slip itse
   expect remark_on(source).ends_with("\". May I offer you one of these: {settings}?{on_quotes}")
 }
 
+// A setting with up to two letters added, dropped or changed.
+fn slip(setting: Str, edits: [(u8, u8?, Bool)]) -> Text {
+  var letters = copy setting.bytes
+  for (place, letter, is_added) in edits.first_items(2) {
+    at = Int(place) % letters.size
+    if not is_added { _ = letters.remove(at) }
+    if letter is some(choice) { letters.insert(at, "likeLsznaA"[Int(choice) % 10]) }
+  }
+
+  letters.utf8_lossy()
+}
+
+fn guess_on(source: Str) -> Text? {
+  _ = parser.parse(source) catch _ {
+    return "{try remark_on(source).cut_text("Might you have meant \"").1?.cut('"').0}"
+  }
+
+  none
+}
+
+test "taking a guess of `like` mends the line, and a guess of anything else is never for `like`" (
+  edits: List<(u8, u8?, Bool)>,
+) {
+  lender = "engine \"W\"\n"
+  for setting in ["like", "Like", "size", "ink", "long"] {
+    typed = slip(setting, edits)
+    for start in ["{lender}mail", "{lender}mail bend 1", "engine", "{lender}via B", "from", ""] {
+      for rest in ["", " 4", " W", " 4 \"W\"", " # \"W\"", " \"W\"", "\"W\" ink 2"] {
+        around = "{start} _{rest}\nvia A"
+        guess = guess_on(around.replace("_", typed)) else continue
+        if guess == "like" {
+          expect parser.parse(around.replace("_", guess)).train[1].act.size == 5
+        } else {
+          expect typed.lower_ascii() != "like"
+        }
+      }
+    }
+  }
+}
+
 test "a note doesn't offer the very word that it refuses" {
   expect not remark_on("\"engine\"").contains("Might you have meant \"engine\"?")
 }
