@@ -54,6 +54,7 @@
 - A note that lists the settings goes on to say that a name travels in double quotes, if the refused
   word comes straight after a vehicle's keyword or a country's unquoted name. One that asks "Might you
   have meant" never does.
+- Guesses ignore capitals, so `Like` is never taken for a slip for another setting, any more than `like` is.
 - The same program always gives the same picture. Chance depends only on a move's country number, its
   carriage's place in the train, and where it is on the sheet.
 - The engine's last stroke slips behind earlier figures like any other, and need not be seen. The word

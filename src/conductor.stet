@@ -20,16 +20,28 @@ fn edit_distance(typed: [u8], known: [u8]) -> Int {
   row[known.size]
 }
 
-fn likely_meant(typed: Str, choices: [Text]) -> Text? {
+fn likely_meant(typed: Str, choices: [Text], is_before_name: Bool) -> Text? {
   lower = typed.lower_ascii()
 
+  // `like` only helps before a name, and where it doesn't belong, it's no slip for another word.
+  guesses =
+    choices.filter(choice => if choice == "like" { is_before_name } else { lower != "like" })
+
   // "ink" never wins a tie. It's as close to "liek" as "like" is, and too short to be offered.
-  closest = try choices.min_by(choice => (edit_distance(lower, choice), choice == "ink"))
+  closest = try guesses.min_by(choice => (edit_distance(lower, choice), choice == "ink"))
   if edit_distance(lower, closest) <= min(closest.size / 2, 2) { closest } else { none }
 }
 
-fn offer(typed: Str, choices: [Text], could_be_name: Bool = false) -> Text {
-  if likely_meant(typed, choices) is some(meant) { return "Might you have meant \"{meant}\"?" }
+fn offer(
+  typed: Str,
+  choices: [Text],
+  could_be_name: Bool = false,
+  is_before_name: Bool = false,
+) -> Text {
+  if likely_meant(typed, choices, is_before_name) is some(meant) {
+    return "Might you have meant \"{meant}\"?"
+  }
+
   if choices.is_empty() { return "A name of several words travels in double quotes." }
   listed = "May I offer you one of these: {choices.join(", ")}?"
   if not could_be_name { return listed }
@@ -54,11 +66,10 @@ fn remark(mistake: Mistake) -> Text {
   typed = legible(mistake.word.text)
   word = if mistake.word.is_quoted() { typed } else { "\"{typed}\"" }
   match mistake.problem {
-    :unknown_line(_) | :unknown_setting(_, _, _) | :not_a_number if mistake.word.is_quoted() => "Pardon me, but {word} is in quotes. Those are only for a name, which comes second on its line."
+    :unknown_line(_) | :unknown_setting(_, _, _, _) | :not_a_number if mistake.word.is_quoted() => "Pardon me, but {word} is in quotes. Those are only for a name, which comes second on its line."
     :unknown_line(choices) =>
       "Pardon me, but we have no {word} on this railway. {offer(typed, choices)}"
-    :unknown_setting(owner, choices, could_be_name) =>
-      "Pardon me, but {word} doesn't go with \"{owner}\". {offer(typed, choices, could_be_name)}"
+    :unknown_setting(owner, choices, could_be_name, is_before_name) => "Pardon me, but {word} doesn't go with \"{owner}\". {offer(typed, choices, could_be_name, is_before_name)}"
     :said_twice => "Pardon me, but I already have a {word} from you. Would you keep just one?"
     :missing_number => "Pardon me, but {word} is expecting a number. Would you put one after it?"
     :not_a_number => "Forgive me, but I can't read {word} as a number. 40 or 12.5 would do nicely."

@@ -51,7 +51,14 @@ expect remark_on("engine\nvia A\nvia B").contains("after 1 country, before \"B\"
 test "a slip for `like` is recognized, and those for other settings still are" {
   (typed, meant) =
     each(("lik", "like"), ("Like", "like"), ("liek", "like"), ("lize", "size"), ("link", "ink"))
-  expect remark_on("engine\nmail {typed}").ends_with("Might you have meant \"{meant}\"?")
+  expect remark_on("engine\nmail {typed} \"W\"").ends_with("Might you have meant \"{meant}\"?")
+}
+
+test "with no name after it, a slip is guessed among the other settings" {
+  (typed, meant) =
+    each(("lize", "size"), ("link", "ink"), ("Mike", "size"), ("lise", "size"), ("line", "long"))
+  expect guess_on("engine\nmail {typed}") == meant
+  expect guess_on("engine\nmail {each("lik", "Like", "liek")}") is none
 }
 
 test "`like` isn't guessed without a name to follow it, or taken for a slip itself" {

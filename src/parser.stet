@@ -9,7 +9,7 @@ pub data Mistake { word: Word, problem: Problem }
 
 pub type Problem =
   | unknown_line(choices: List<Text>)
-  | unknown_setting(owner: Text, choices: List<Text>, could_be_name: Bool)
+  | unknown_setting(owner: Text, choices: List<Text>, could_be_name: Bool, is_before_name: Bool)
   | said_twice
   | missing_number
   | not_a_number
@@ -114,7 +114,9 @@ fn read_settings(
     word = words[at]
     setting = allowed.first_where(each => each.name == word.text) else {
       choices = allowed.map(each => "{each.name}")
-      fail mistake(word, :unknown_setting(owner.text, choices, could_start_with_name and at == 0))
+      could_be_name = could_start_with_name and at == 0
+      is_before_name = words.get(at + 1) is some(next) and next.is_quoted()
+      fail mistake(word, :unknown_setting(owner.text, choices, could_be_name, is_before_name))
     }
 
     if value_of(given, setting) is not none { fail mistake(word, :said_twice) }
@@ -249,7 +251,10 @@ fn read_departure(head: Word, words: [Word]) -> Departure {
 
 fn read_title(head: Word, words: [Word]) -> Text {
   title = read_name(words.first() else fail mistake(head, :missing_name))
-  if words.get(1) is some(extra) { fail mistake(extra, :unknown_setting(head.text, [], false)) }
+  if words.get(1) is some(extra) {
+    fail mistake(extra, :unknown_setting(head.text, [], false, false))
+  }
+
   title
 }
 

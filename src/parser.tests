@@ -55,8 +55,8 @@ fn is_blamed(marked: Str, problem: Problem) -> Bool {
   blame(marked.replace("[", "").replace("]", "")) == ("{marked}", problem)
 }
 
-expect is_blamed("engine [bend] 5", :unknown_setting("engine", ["long", "size"], true))
-expect is_blamed("train Night [Owl]", :unknown_setting("train", [], false))
+expect is_blamed("engine [bend] 5", :unknown_setting("engine", ["long", "size"], true, false))
+expect is_blamed("train Night [Owl]", :unknown_setting("train", [], false, false))
 expect is_blamed("engine long 1 [long] 2", :said_twice)
 expect is_blamed("train A\n[train] B", :said_twice)
 expect is_blamed("from\n[from]", :said_twice)
@@ -235,7 +235,7 @@ test "a badly written `like` is blamed on the exact word" {
 }
 
 test "`like` means nothing to the engine, a country or the departure" {
-  expect is_blamed(`engine [like] "A"`, :unknown_setting("engine", ["long", "size"], true))
+  expect is_blamed(`engine [like] "A"`, :unknown_setting("engine", ["long", "size"], true, true))
   expect is_blamed("{each("engine long", "via A turns", "from x")} [like]", :not_a_number)
   expect blame("train like\nengine \"like\"\nvia like").1 is none
 }
