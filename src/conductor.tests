@@ -136,6 +136,11 @@ test "whichever keyword or number is put in quotes, the note blames it and its q
   }
 }
 
+test "a name that has lost its `like` hears where names may stand" {
+  expect remark_on("engine\ndining \"Whorl\"\ndining \"B\" \"Whorl\"\nvia A\n")
+    == "Pardon me, but \"Whorl\" is in quotes. Those are only for a name, which comes second on its line or after \"like\"."
+}
+
 const on_quotes = " If it's a name, or part of one, the whole name travels in \"double quotes\"."
 
 test "a name without its quotes gets a word about them" {
