@@ -141,6 +141,38 @@ test "a name that has lost its `like` hears where names may stand" {
     == "Pardon me, but \"Whorl\" is in quotes. Those are only for a name, which comes second on its line or after \"like\"."
 }
 
+// Each word in turn gives way to a name, and the parser says where that's allowed.
+test "wherever the note on stray quotes is given, it lists just the places where a name may stand" {
+  lines: List<Text> = [
+    "train T",
+    "from x 1",
+    "engine \"A\" long 5",
+    "mail \"B\" ink 8 like \"A\" bend 7",
+    "via C mirrors turns 11",
+  ]
+
+  var places = List<Text>(), remarks = List<Text>()
+  for index, line in lines {
+    texts = line.words().map(word => "{word}")
+    for at in 0..texts.size {
+      var changed = copy lines
+      changed[index] = (texts[..at] + ["\"A\""] + texts[at + 1..]).join(" ")
+      source = changed.join("\n")
+      _ = parser.parse(source) catch _ {
+        remarks.push(remark_on(source))
+        continue
+      }
+
+      places.push_unique(if at == 1 { "second on its line" } else { "after \"{texts[at - 1]}\"" })
+    }
+  }
+
+  expect not remarks.is_empty()
+  for said in remarks {
+    expect said.ends_with("a name, which comes {places.join(" or ")}.")
+  }
+}
+
 const on_quotes = " If it's a name, or part of one, the whole name travels in \"double quotes\"."
 
 test "a name without its quotes gets a word about them" {
