@@ -66,7 +66,7 @@ fn remark(mistake: Mistake) -> Text {
   typed = legible(mistake.word.text)
   word = if mistake.word.is_quoted() { typed } else { "\"{typed}\"" }
   match mistake.problem {
-    :unknown_line(_) | :unknown_setting(_, _, _, _) | :not_a_number if mistake.word.is_quoted() => "Pardon me, but {word} is in quotes. Those are only for a name, which comes second on its line."
+    :unknown_line(_) | :unknown_setting(_, _, _, _) | :not_a_number if mistake.word.is_quoted() => "Pardon me, but {word} is in quotes. Those are only for a name, which comes second on its line or after \"like\"."
     :unknown_line(choices) =>
       "Pardon me, but we have no {word} on this railway. {offer(typed, choices)}"
     :unknown_setting(owner, choices, could_be_name, is_before_name) => "Pardon me, but {word} doesn't go with \"{owner}\". {offer(typed, choices, could_be_name, is_before_name)}"
