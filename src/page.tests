@@ -335,6 +335,21 @@ test "a name in capitals stays in its place, however long it is" (
   expect summary <= 1200
 }
 
+// Each width is in ems, of the whole text as Liberation Serif sets it there.
+test "wide small letters, dashes and a title's capitals stay in their places" {
+  (source, attributes, ems, room) = each(
+    ("engine\nvia \"Moscow—Warsaw—Rome\"", "x='426'", 11.11, 150.0),
+    ("engine\nvia \"Uummannaq Kommune\"", "x='426'", 9.64, 150.0),
+    ("engine \"{"m".repeat(30)}\"\nvia A", "x='88'", 27.31, 184.0),
+    ("train {"W".repeat(30)}\nengine\nvia A", "x='600' y='102'", 30.0, 1200.0),
+    ("engine\nvia {"m".repeat(200)}", "x='600' y='135'", 154.63, 1200.0),
+  )
+
+  written = between(picture(source), "<text {attributes} font-size='", "'")[0]
+  size = written.to_float() else panic("it's a number")
+  expect 0.9 * room < size * ems <= room
+}
+
 test "a name in capitals is no smaller than caution needs" {
   expect picture("engine\nvia BOHEMIA").contains("font-size='16.0'>BOHEMIA<")
   name = each("MECKLENBURG-VORPOMMERN", "UPPER MORAVIA", "W".repeat(100))
