@@ -64,6 +64,7 @@
   sheet, as when leaves point away from a nearby edge.
 - A long name is set in smaller type to fit its place, however small that makes it. In the timetable
   and the line under the headline, a capital counts as two letters, unless a small letter follows it.
+  Sizes go by tenths, so a name of some thousands of letters has size 0.
 - Every train leaves at 21:00 and arrives at 06:00, with equal time in each country. The ink warms
   from blue-black to red over the night.
 - A carriage spends the night in the country of its last move.

@@ -1,5 +1,6 @@
 // The inks and the type that the whole page shares.
 import unicode
+import ./serif { Face }
 
 pub const paper = "#f4eddc"
 pub const black = "#14172b"
@@ -44,11 +45,13 @@ fn capital_count(text: Str) -> Int {
 }
 
 // The type size, up to `largest`, at which a text fits in `width`. Names can be of any length.
-// The letters' widths are in ems. Fonts differ, so a capital's is more than even a W needs.
+// It's sure to fit in Liberation Serif, and other fonts go by a guess at their letters' widths, in
+// ems. They differ, so a capital's is more than even a W needs.
 pub fn fitting_size(
   text: Str,
   width: Int,
   largest: Int,
+  face: Face = :regular,
   letter_width: F64 = 0.55,
   capital_width: F64 = 1.1,
 ) -> Text {
@@ -57,8 +60,14 @@ pub fn fitting_size(
   size = min(F64(largest), F64(width) / (letter_width * letters + extra))
 
   // In very small type, rounding up would use all the room that the capitals were given.
-  (if extra > 0 { (size * 10).floor() / 10 } else { size }).to_fixed(1)
+  guessed = if extra > 0 { down_to_a_tenth(size) } else { size }
+
+  // A fiftieth is spared for ink that overhangs the first or the last letter.
+  measured = down_to_a_tenth(0.98 * F64(width) / serif.width(text, face, letter_width))
+  min(guessed, measured).to_fixed(1)
 }
+
+fn down_to_a_tenth(size: F64) -> F64 { (size * 10).floor() / 10 }
 
 expect ink(0) == black and ink(100) == "#d6421c"
 expect fitting_size("Owl", 200, 16) == "16.0" and fitting_size("o".repeat(40), 220, 16) == "10.0"

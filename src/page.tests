@@ -350,6 +350,11 @@ test "wide small letters, dashes and a title's capitals stay in their places" {
   expect 0.9 * room < size * ems <= room
 }
 
+test "ordinary countries keep their full size" {
+  name = each("Upper Moravia", "Northern Ireland", "Baden-Württemberg", "Верхняя Моравия", "日本")
+  expect picture("engine\nvia \"{name}\"").contains("font-size='16.0'>{name}<")
+}
+
 test "a name in capitals is no smaller than caution needs" {
   expect picture("engine\nvia BOHEMIA").contains("font-size='16.0'>BOHEMIA<")
   name = each("MECKLENBURG-VORPOMMERN", "UPPER MORAVIA", "W".repeat(100))

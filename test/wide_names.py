@@ -57,7 +57,8 @@ measured = json.loads(shown.partition("<body>")[2].partition("</body>")[0])
 overruns = []
 for (place, room), widths in zip(PLACES.items(), measured, strict=True):
     for name, width in zip(names, widths, strict=True):
-        if not 0 < width <= room:
+        has_vanished = width == 0 and name.strip("\xad") != ""  # A soft hyphen is never shown.
+        if width > room or has_vanished:
             overruns.append((width / room, f"{len(name)} of {name[:4]!r} take {width:.1f} of {room}"))
 
 if overruns:
