@@ -1,12 +1,6 @@
 # Notes
 
 ## Open questions about the spec
-- **May a carriage borrow from one behind it?** No, though the ticket for `like` says "any other named
-  carriage". Changing the lender would alter what the borrower had already drawn, against rule 4 and
-  SPEC.md. So that gets a note on the name, but only if the journey has no other mistake. A line that
-  gives all four of its own settings borrows nothing, and may name a carriage behind it.
-- **May the engine say `like`?** No. It "still takes only `long` and `size`", so the note is on `like`,
-  and the engine's list of settings doesn't have the word.
 - **May `--out` replace a file that it can't read?** No, though "other files" are to be written as before.
   It may hold a journey, so rule 15 wins, and the trouble with reading it is reported with exit code 2.
 - **What if the train and the list of countries differ in length?** A train of n vehicles performs
@@ -49,8 +43,14 @@
 - A note shows a pasted space as it was written, and its underline allows for a wide one.
 - The name after `like` is read like any other: plain spaces at its ends don't count, and one that's blank,
   smudged or left open gets the usual note, on the name. In `size like "A"`, it's `size` that lacks a number.
+- A carriage can't borrow from one behind it, as the owner decided. That gets a note on the name, but only
+  if the journey has no other mistake. A line that gives all four of its own settings borrows nothing,
+  and may name a carriage behind it.
+- The engine can't say `like`, as the owner decided. The note is on that word, which the engine's list of
+  settings doesn't have.
 - A name that no carriage has, and a carriage that's like itself, are judged against the whole train as
-  written. Among other mistakes, they take the turn that a misspelling of that word would.
+  written. Among other mistakes, they take the turn that a misspelling of that word would. But a circle
+  of over 1,000 `like`s gets the note on the train's length, as the owner decided.
 - A note that lists the settings goes on to say that a name travels in double quotes, if the refused
   word comes straight after a vehicle's keyword or a country's unquoted name. One that asks "Might you
   have meant" never does.
@@ -74,6 +74,8 @@
   even if it shrank first. Its numbers couldn't be relied on.
 - Lines and discs never get too thin for the dots to show, however far the train shrinks. That takes
   in rings and stems. Specks, leaves, stars, peaks and inks below 4 may fade to nothing, without a word.
+  A tiny figure at the sheet's very edge may print no dot, as the owner decided, since the advice on
+  fitting comes.
 - A name can't be blank, or hold control characters or bytes that aren't UTF-8.
 - `--out` never saves over the input, whatever its first word. If that came from standard input, any
   file with exactly the same bytes is taken to be it.
