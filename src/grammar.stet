@@ -89,6 +89,16 @@ spec fn begins_with(line: Str, keyword: Str) -> Bool {
   spellings(line).size > 0 and spellings(line)[0] == keyword.bytes
 }
 
+// If the line at `at` has the program's first word, that's one that may come first.
+pub spec fn opens_well(lines: [Str], at: Int) -> Bool {
+  require 0 <= at < lines.size
+
+  if not spellings(lines[at]).is_empty()
+      and every above in lines[..at] { spellings(above).is_empty() } {
+    any keyword in ["train", "from", "via", "engine"] { begins_with(lines[at], keyword) }
+  }
+}
+
 spec fn after_keyword(line: Str) -> List<List<u8>> {
   if spellings(line).is_empty() { [] } else { spellings(line)[1..] }
 }

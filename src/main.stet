@@ -68,6 +68,11 @@ fn run(options: Options) -> u8 {
   claim after parser.parse(_) failed _ { conductor.note called and io.print_error called }
   claim if parser.parse failed { succeeds and result == mistake_code }
 
+  // Nothing is saved without a look at the file that it would replace.
+  claim before io.save_or_print(target, _) {
+    if target is some(file) { begins_like_a_journey(file) returned false }
+  }
+
   until = match options.until {
     some(time) => clock.parse(time.text()) else return refuse(
       "--until takes a time from 21:00 to 06:00, as HH:MM, and not {quoted(time)}"

@@ -1,5 +1,6 @@
 // Reads a file's bytes as a program, and tells from its first word whether it may be a journey.
-import ./words
+import ./parser
+import ./words { spellings }
 
 pub fn source_of(written: [u8]) -> Text { written.utf8_lossy().trim_prefix("\u{feff}") }
 
@@ -8,9 +9,14 @@ const telling_size = 16
 
 // `head` is the start of a file, or all of it if `is_whole`. Returns none if it's too soon to say.
 pub fn is_a_journeys(head: [u8], is_whole: Bool) -> Bool? {
+  // Whatever would run is known for a journey.
+  claim if is_whole and parser.parse(source_of(head)) returns _ { result == true }
+
   source = source_of(head)
   lines = source.lines()
   for index, line in lines {
+    invariant every above in lines[..index] { spellings(above).is_empty() }
+
     word = words.of_line(line, index + 1).first() else continue
     may_be_cut = not is_whole and index == lines.size - 1 and line.size - word.start < telling_size
     return if may_be_cut { none } else { word.text is "train" | "from" | "via" | "engine" }

@@ -284,6 +284,7 @@ fn Draft.add_line(edit self, head: Word, rest: [Word]) {
   }
 
   claim if succeeds { @adds_to(old self, head.text, texts_of(rest)) }
+  claim if succeeds and old @train.is_empty() { head.text is "train" | "from" | "via" | "engine" }
   claim if succeeds {
     @train.map(carriage => carriage.line)
       == (old @train).map(carriage => carriage.line)
@@ -360,6 +361,10 @@ pub fn parse(source: Str) -> Journey {
   claim if succeeds { describes(source.lines(), result) }
 
   claim if succeeds { is_numbered(source.lines(), result.train) }
+  claim if succeeds {
+    not has_no_words(source)
+      and every at in 0..source.lines().size { opens_well(source.lines(), at) }
+  }
 
   // A train is refused for its length at its 1,001st vehicle, and nowhere else.
   claim if carriage_lines(source.lines()).size > 1000 { fails }
@@ -375,6 +380,9 @@ pub fn parse(source: Str) -> Journey {
     invariant draft.is_read_from(source.lines()[..index])
     invariant is_numbered(source.lines()[..index], draft.train)
     invariant draft.quotes(source)
+    invariant every at in 0..index { opens_well(source.lines(), at) }
+    invariant draft.train.is_empty()
+      or any above in source.lines()[..index] { not spellings(above).is_empty() }
     invariant match first_word {
       some(word) => word.stands_in(source)
       none => every blank in source.lines()[..index] { spellings(blank).is_empty() }
