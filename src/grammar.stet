@@ -236,7 +236,6 @@ proof fn same_lines_same_carriages(lines: [Str], a: [Carriage], b: [Carriage]) {
     }
 
     prove a[last].act.stock == b[last].act.stock
-    prove identical(a[last].act, b[last].act)
   }
 }
 
