@@ -50,7 +50,7 @@ fn begins_like_a_journey(out: Path) -> Bool {
   var file = io.reader(out), wanted = 1
   loop {
     is_whole = file.fill(wanted) < wanted
-    if opening.is_a_journeys(file.buffered(), is_whole) is some(answer) { return answer }
+    if opening.begins_a_journey(file.buffered(), is_whole) is some(answer) { return answer }
     wanted = 2 * file.buffered().size
   }
 }

@@ -8,7 +8,7 @@ pub fn source_of(written: [u8]) -> Text { written.utf8_lossy().trim_prefix("\u{f
 const telling_size = 16
 
 // `head` is the start of a file, or all of it if `is_whole`. Returns none if it's too soon to say.
-pub fn is_a_journeys(head: [u8], is_whole: Bool) -> Bool? {
+pub fn begins_a_journey(head: [u8], is_whole: Bool) -> Bool? {
   // Whatever would run is known for a journey.
   claim if is_whole and parser.parse(source_of(head)) returns _ { result == true }
 

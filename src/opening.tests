@@ -18,13 +18,13 @@ test "a file is told by its first word, and no start of it gives another answer"
 
   below = each("", "\r\nengine", " and a good many words more")
   held = "{above}{first}{below}"
-  expect is_a_journeys(held.bytes, is_whole: true) == wanted
+  expect begins_a_journey(held.bytes, is_whole: true) == wanted
   for size in 0..=held.size {
-    expect (is_a_journeys(held.bytes[..size], is_whole: false) else wanted) == wanted
+    expect (begins_a_journey(held.bytes[..size], is_whole: false) else wanted) == wanted
   }
 }
 
-expect is_a_journeys("\n# engine\n", is_whole: true) == false
+expect begins_a_journey("\n# engine\n", is_whole: true) == false
 
 // A file of one endless word needn't be read to its end.
-expect is_a_journeys([u8(0); 100], is_whole: false) == false
+expect begins_a_journey([u8(0); 100], is_whole: false) == false
