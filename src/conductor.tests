@@ -300,7 +300,7 @@ test "no kind of space outside quotes changes the journey, or the place and rema
   choices: List<u8>,
   slip: (u8, u8)?,
 ) {
-  route = programs.route(lands.first_items(cars.size + 1))
+  route = programs.route(lands, cars)
   source = """
       train "A\u{a0}B\u{3000}" # a b
     \u{20}

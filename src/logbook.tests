@@ -2,20 +2,9 @@ import ./clock { Minutes }
 import ./conductor
 import ./page
 import ./parser
-import ./programs { Car, Cars, Lands }
+import ./programs { Huddle }
 
-// The pen hardly travels, so that figures pile up, and it may start at the sheet's edge.
-data Night { engine: (u8, u8), cars: Cars, lands: Lands, edge: i8? }
-
-fn Night.journey(self) -> Journey {
-  x = @edge.map(offset => Int(offset) / 4) else 600
-  huddled = @cars.map(car => Car { ..car, long: (car.long else 0) % 16 })
-  parser.parse(
-    "from x {x}\nengine long {@engine.0 % 24} size {@engine.1 % 12}\n"
-      + programs.train(huddled)
-      + programs.route(@lands.first_items(@cars.size + 1))
-  )
-}
+fn journey_of(huddle: Huddle) -> Journey { parser.parse(huddle.source(reach: 16)) }
 
 type Followed = List<u8> where it.size <= 3
 data Choice { until: Minutes?, followed: Followed }
@@ -76,14 +65,17 @@ fn plain_log(journey: Journey, view: View) -> Text {
   "{log}Total: {sum} shown\n"
 }
 
-test "the log is that of a plain model, in any view" (night: Night, choice: Choice) {
-  journey = night.journey()
+test "the log is that of a plain model, in any view" (huddle: Huddle, choice: Choice) {
+  journey = journey_of(huddle)
   view = choice.view(journey)
   expect log_of(journey, view) == plain_log(journey, view)
 }
 
-test "the total is the number of dots in the SVG that aren't grey" (night: Night, choice: Choice) {
-  journey = night.journey()
+test "the total is the number of dots in the SVG that aren't grey" (
+  huddle: Huddle,
+  choice: Choice,
+) {
+  journey = journey_of(huddle)
   view = choice.view(journey)
   inked = page.svg(journey, halftone.print(travel.moves(journey)), view)
     .lines()
@@ -92,8 +84,8 @@ test "the total is the number of dots in the SVG that aren't grey" (night: Night
   expect log_of(journey, view).lines().last() == "Total: {inked} shown"
 }
 
-test "the log's last move and the conductor tell the same story" (night: Night) {
-  journey = night.journey()
+test "the log's last move and the conductor tell the same story" (huddle: Huddle) {
+  journey = journey_of(huddle)
   moves = travel.moves(journey)
   word = ending.hider(halftone.print(moves), moves[moves.size - 1])
     .map(turn => conductor.hidden_ending(journey, turn))

@@ -2,7 +2,7 @@
 import server/scenarios {
   CommandResult, check_all_or_nothing, read_file, read_file_bytes, run_command, write_file,
 }
-import ./programs { Car, Cars, Lands }
+import ./programs { Cars, Huddle, Lands }
 
 const owl = "train \"Owl & <Co>\"\nengine\nsleeper\ndining\nmail\nvia Bohemia turns 40\n"
 
@@ -26,7 +26,7 @@ test "the same picture is printed or saved, from a file or standard input" with 
 // The claims are about these stages, and none says that the command puts them together.
 test "the command prints the page of all the journey's moves" (cars: Cars, lands: Lands)
     with scenarios {
-  source = "engine\n{programs.train(cars)}{programs.route(lands.first_items(cars.size + 1))}"
+  source = programs.source(cars, lands)
   journey = parser.parse(source)
   wanted = page.svg(journey, halftone.print(travel.moves(journey)))
   with_tool(() => {
@@ -128,19 +128,11 @@ fn due_word_on_hiding(source: Str) -> Text {
   word_on_hiding(moves[most].position + 1, journey.route[moves[most].leg % journey.route.size].name)
 }
 
-// The pen hardly travels, so that figures pile up on the last stroke, or just miss a dot of it.
+// Figures pile up on the last stroke, or just miss a dot of it.
 test "the conductor calls the last stroke hidden exactly when it is, even at the sheet's edge" (
-  long: u8,
-  size: u8,
-  cars: Cars,
-  lands: Lands,
-  edge: i8?,
+  huddle: Huddle,
 ) with scenarios {
-  x = edge.map(offset => Int(offset) / 4) else 600
-  huddled = cars.map(car => Car { ..car, long: (car.long else 0) % 8 })
-  source = "from x {x}\nengine long {long % 24} size {size % 12}\n"
-    + programs.train(huddled)
-    + programs.route(lands.first_items(cars.size + 1))
+  source = huddle.source(reach: 8)
   with_tool(() => {
     result = run_command("-o old.svg", input: source)
     expect result.exit_code == 0

@@ -71,9 +71,8 @@ test "whatever follows some carriages, their first dots keep their place, ink an
   lands: Lands,
 ) {
   train = "from x 300 facing 80\nengine\n{programs.train(ahead)}"
-  alone = train + programs.route(lands[..1])
-  longer =
-    train + programs.train(behind) + programs.route(lands.first_items(ahead.size + behind.size + 1))
+  alone = train + programs.route(lands[..1], ahead)
+  longer = train + programs.train(behind) + programs.route(lands, ahead + behind)
   earlier = printed_dots(alone).filter(dot => dot.ink == black)
   expect not earlier.is_empty()
 
@@ -87,7 +86,7 @@ test "whatever follows some carriages, their first dots keep their place, ink an
 
 test "the SVG has the plate's dots and no others" (cars: Cars, lands: Lands) {
   legs = cars.size + 1
-  source = "engine\n{programs.train(cars)}{programs.route(lands.first_items(legs))}"
+  source = programs.source(cars, lands)
   var wanted = List<Printed>()
   halftone.print(travel.moves(parser.parse(source))).each_dot((x, y, dot) => {
     wanted.push(Printed {
@@ -130,9 +129,8 @@ test "each printed row has its carriage's time, number, name and country" (
 ) {
   train = List.filled_by(cars.size * (1 + Int(copies) % 8), at => cars[at % cars.size])
   legs = train.size + 1
-  route = lands.first_items(legs)
   lines = List.filled_by(train.size, at => train[at].line("<{at}> & é"))
-  page = picture("from scale 0\nengine\n{lines.join("")}{programs.route(route)}")
+  page = picture("from scale 0\nengine\n{lines.join("")}{programs.route(lands, train)}")
   rows = listed_rows(page)
   expect rows.size == legs
   for at, row in rows {
@@ -147,7 +145,7 @@ test "each printed row has its carriage's time, number, name and country" (
 
     evening = time.parse("2027-01-01T21:00:00Z") else panic("it's a time")
     left_at = time.format(evening + 9h * (at + 1) / legs)[11..16]
-    expect row.cells == [left_at, "{left + 1}", label, "Land {at % route.size}"]
+    expect row.cells == [left_at, "{left + 1}", label, "Land {at % lands.size}"]
   }
 
   // The rows read down one column and then the other. None covers another, or falls off the page.
@@ -184,7 +182,7 @@ test "the night so far has the finished picture's dots of each country whose tim
   lands: Lands,
   until: Minutes,
 ) {
-  source = "engine\n{programs.train(cars)}{programs.route(lands.first_items(cars.size + 1))}"
+  source = programs.source(cars, lands)
   rows = listed_rows(picture(source))
   reached = rows.filter(row => night_order(row.cells[0]) <= night_order(clock.text(until)))
   inks = reached.map(row => row.inks[0])
@@ -225,7 +223,7 @@ test "a view has the finished picture's dots, and those that aren't followed are
   bits: u8,
 ) {
   legs = cars.size + 1
-  source = "engine\n{programs.train(cars)}{programs.route(lands.first_items(legs))}"
+  source = programs.source(cars, lands)
   view = View { until: until else 540, followed: chosen(bits, legs) }
   finished = Map.of(printed_dots(source), dot => (dot.place, dot))
   var wanted = List<Printed>()

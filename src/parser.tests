@@ -146,7 +146,7 @@ test "a well-formed program is accepted, whichever comes first of its train and 
   lands: Lands,
 ) {
   train = "engine\n{programs.train(cars)}"
-  route = programs.route(lands.first_items(cars.size + 1))
+  route = programs.route(lands, cars)
   journey = parse(train + route)
   expect journey.train.size == cars.size + 1
 
@@ -296,7 +296,8 @@ fn Borrower.line(self, is_marked: Bool = false) -> Text {
   if @is_like_first { "{kind}{name}{like}{settings}" } else { "{kind}{name}{settings}{like}" }
 }
 
-// The model follows the ticket's words: a carriage, its lender anywhere in the train, and so on.
+// A plain model of `like` begins here. A chain is a carriage, then the first in the whole train
+// that has the name it asks for, then that one's lender, and so on.
 fn chain_from(train: [Borrower], start: Int) -> List<Int> {
   var chain: List<Int> = [start]
   for _ in train {

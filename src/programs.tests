@@ -31,10 +31,10 @@ pub fn Car.line(self, name: Str = "Nº 1") -> Text {
 
 pub fn train(cars: [Car]) -> Text { cars.map(car => car.line()).join("") }
 
-// The countries are called "Land 0", "Land 1" and so on.
-pub fn route(lands: [Land]) -> Text {
+// As many of the lands as an engine and these cars can reach, called "Land 0", "Land 1" and so on.
+pub fn route(lands: [Land], cars: [Car]) -> Text {
   var lines = ""
-  for at, land in lands {
+  for at, land in lands.first_items(cars.size + 1) {
     lines += "via \"Land {at}\""
       + (if land.mirrors { " mirrors" } else { "" })
       + setting("shrinks", percent(land.shrinks))
@@ -45,6 +45,20 @@ pub fn route(lands: [Land]) -> Text {
   }
 
   lines
+}
+
+pub fn source(cars: [Car], lands: [Land]) -> Text { "engine\n{train(cars)}{route(lands, cars)}" }
+
+// A journey whose pen hardly travels, so that figures pile up. It may start at the sheet's edge.
+pub data Huddle { engine: (u8, u8), cars: Cars, lands: Lands, edge: i8? }
+
+// Each carriage moves the pen less than `reach`.
+pub fn Huddle.source(self, reach: u8) -> Text {
+  x = @edge.map(offset => Int(offset) / 4) else 600
+  huddled = @cars.map(car => Car { ..car, long: (car.long else 0) % reach })
+  "from x {x}\nengine long {@engine.0 % 24} size {@engine.1 % 12}\n"
+    + train(huddled)
+    + route(@lands, @cars)
 }
 
 pub fn unicode_spaces() -> List<Char> {
