@@ -1,0 +1,58 @@
+// The journeys in journeys/, and the edits that they suggest.
+import server/scenarios { CommandResult, run_command }
+import ./framing
+import ./halftone
+import ./main { with_tool }
+import ./parser
+import ./travel
+
+const journeys = embed "../journeys/"
+
+fn last_stroke_dots(source: Str) -> Int {
+  journey = parser.parse(source)
+  var count = 0
+  halftone.print(travel.moves(journey)).each_dot((_, _, dot) => {
+    if dot.leg == journey.train.size - 1 { count += 1 }
+  })
+
+  count
+}
+
+test "each included journey fits the sheet, and ends in a stroke that can be seen" {
+  expect journeys.size >= 6
+  source = journeys[each(0..journeys.size)].1.utf8_lossy()
+  journey = parser.parse(source)
+  expect framing.better_departure(journey.departure, travel.moves(journey)) is none
+  expect last_stroke_dots(source) >= 8
+}
+
+const dandelion: [u8] = embed "../journeys/dandelion.train"
+
+test "the edits that the dandelion suggests keep its ending in sight, alone or together" {
+  source = dandelion.utf8_lossy()
+  [_, turn, _, bend, _] = source.lines()[1].split('`').list() else panic("it suggests two edits")
+  edited = source
+    .replace("turns 23", each("turns 23", turn))
+    .replace("long 130 bend 40", "long 130 {each("bend 40", bend)}")
+  expect last_stroke_dots(edited) >= 8
+}
+
+const ammonite: [u8] = embed "../journeys/ammonite.train"
+
+test "the ammonite is as if written out, and the edit that it suggests bends the whole coil"
+    with scenarios {
+  source = ammonite.utf8_lossy()
+  expect source.count("bend 7") == 1 and source.count("dining like \"Whorl\"") == 10
+
+  suggested = source.lines()[1].split('`').get(1) else panic("it suggests an edit")
+  bend = each("bend 7", suggested)
+  edited = source.replace("bend 7", bend)
+  written_out = edited.replace("like \"Whorl\"", "long 25 {bend}")
+  expect last_stroke_dots(edited) >= 8
+
+  options = each("", "--log", "--follow Whorl --until 01:30")
+  with_tool(() => {
+    stdout = run_command(options, input: written_out).stdout
+    expect run_command(options, input: edited) == CommandResult { stdout }
+  })
+}
