@@ -54,6 +54,11 @@ test "a slip for `like` is recognized, and those for other settings still are" {
   expect remark_on("engine\nmail {typed} \"W\"").ends_with("Might you have meant \"{meant}\"?")
 }
 
+// "via" is too short to be guessed from two letters away.
+test "a line's first word is guessed only if the first of the closest keywords is close enough" {
+  expect guess_on("vin") == "via" and guess_on("trin") == "train" and guess_on("vrin") is none
+}
+
 test "with no name after it, a slip is guessed among the other settings" {
   (typed, meant) =
     each(("lize", "size"), ("link", "ink"), ("Mike", "size"), ("lise", "size"), ("line", "long"))

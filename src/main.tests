@@ -19,6 +19,16 @@ pub fn expect_log(source: Str, options: Str, log: Str, remark: Str = "") {
   })
 }
 
+// The journey gets a note at `place`, such as "2:6", with `remark` in it, and nothing is printed.
+pub fn expect_note(source: Str, place: Str, remark: Str = "") {
+  with_tool(() => {
+    write_file("bad.train", source)
+    result = run_command("bad.train")
+    expect result.exit_code == 1 and result.stdout == "" and result.stderr.contains(remark)
+    expect result.stderr.starts_with("bad.train:{place}: a note from the conductor")
+  })
+}
+
 pub fn word_on_hiding(number: Int, country: Str) -> Text {
   "A word from the conductor: the engine's last stroke is hidden behind No. {number} in {country}.\n"
 }

@@ -1,6 +1,6 @@
 // `like`, through the command.
-import server/scenarios { run_command, write_file }
-import ./main { expect_log, with_tool }
+import server/scenarios
+import ./main { expect_log, expect_note }
 
 test "a carriage's own settings win, before or after `like`" with scenarios {
   source = """
@@ -113,6 +113,32 @@ test "an engine lends too, and following a lender doesn't pick those that are li
   expect_log(source, "--follow 2 --follow Supper", log)
 }
 
+test "a line with all four of its own settings may name a carriage behind it" with scenarios {
+  source = """
+    from x 400 y 400 facing 73
+    engine long 43
+    tank like "Whorl" long 31 bend 17 size 22 ink 80
+    dining "Whorl" long 29 size 33
+    via Kent turns 19
+    """
+
+  log = """
+    00:00 Kent
+      No. 1 Engine, line 2: 22 shown, 0 hidden
+      No. 2 Tank wagon, line 3: 49 shown, 0 hidden
+      No. 3 Dining car “Whorl”, line 4: 191 shown, 25 hidden, most behind No. 2 at 00:00
+    03:00 Kent
+      No. 1 Engine, line 2: 5 shown, 19 hidden, most behind No. 3 at 00:00
+      No. 2 Tank wagon, line 3: 48 shown, 0 hidden
+    06:00 Kent
+      No. 1 Engine, line 2: 21 shown, 3 hidden, most behind No. 2 at 03:00
+    Total: 336 shown
+
+    """
+
+  expect_log(source, "", log)
+}
+
 test "a mistake with `like` gets a note on its word, and no picture" with scenarios {
   (source, place) = each(
     ("engine\ndining \"Whorl\" size 30\ndining like \"whorl\"\nvia A\n", "3:13"),
@@ -124,10 +150,17 @@ test "a mistake with `like` gets a note on its word, and no picture" with scenar
     ),
   )
 
-  with_tool(() => {
-    write_file("bad.train", source)
-    result = run_command("bad.train")
-    expect result.exit_code == 1 and result.stdout == ""
-    expect result.stderr.starts_with("bad.train:{place}: a note from the conductor")
-  })
+  expect_note(source, place)
+}
+
+test "borrowing from behind gets a note, but only if there's no other mistake" with scenarios {
+  source = "engine\ntank like \"Whorl\"\ndining \"Whorl\" size 30\nvia A\n"
+  remark = "\"Whorl\" is further back, and a carriage may only borrow from one ahead of it."
+  expect_note(source, "2:11", remark)
+  expect_note("{source}via B\nvia C\nvia D\n", "7:5")
+}
+
+test "a slip for `like` before a name is guessed" with scenarios {
+  source = "engine\ndining \"Whorl\"\ndining liek \"Whorl\"\nvia A\n"
+  expect_note(source, "3:8", "Might you have meant \"like\"?")
 }

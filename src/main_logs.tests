@@ -126,6 +126,38 @@ test "on a tie, the log names the earliest move" with scenarios {
   expect_log(source, "--until 03:00", log)
 }
 
+test "the log counts a shunter, leaves and a star, mirrored and shrinking" with scenarios {
+  source = """
+    from x 500 y 700 facing 7
+    engine long 21 size 3
+    shunter long 83 bend 55
+    observation long 47 size 41
+    guard size 23
+    via Jura mirrors shrinks 12
+    """
+
+  log = """
+    23:15 Jura
+      No. 1 Engine, line 2: 9 shown, 0 hidden
+      No. 2 Shunter, line 3: 37 shown, 2 hidden, most behind No. 1 at 23:15
+      No. 3 Observation car, line 4: 62 shown, 5 hidden, most behind No. 2 at 23:15
+      No. 4 Guard's van, line 5: 18 shown, 9 hidden, most behind No. 3 at 23:15
+    01:30 Jura
+      No. 1 Engine, line 2: 0 shown, 5 hidden, most behind No. 4 at 23:15
+      No. 2 Shunter, line 3: 16 shown, 18 hidden, most behind No. 3 at 23:15
+      No. 3 Observation car, line 4: 49 shown, 5 hidden, most behind No. 2 at 01:30
+    03:45 Jura
+      No. 1 Engine, line 2: 5 shown, 1 hidden, most behind No. 3 at 01:30
+      No. 2 Shunter, line 3: 12 shown, 16 hidden, most behind No. 3 at 01:30
+    06:00 Jura
+      No. 1 Engine, line 2: 3 shown, 1 hidden, most behind No. 2 at 03:45
+    Total: 211 shown
+
+    """
+
+  expect_log(source, "", log)
+}
+
 test "a bad time or a missing carriage makes no log and no picture" with scenarios {
   (option, value) = each(("--until", "06:01"), ("--follow", "morpheus"))
   with_tool(() => {

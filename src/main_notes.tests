@@ -1,7 +1,7 @@
 // What the conductor says through the command, of a mistake or of a picture that's still made.
 import server/scenarios { CommandResult, read_file, run_command, write_file }
 import ./halftone
-import ./main { with_tool, word_on_hiding }
+import ./main { expect_note, with_tool, word_on_hiding }
 import ./page
 import ./parser
 import ./programs { Huddle }
@@ -59,6 +59,15 @@ test "a train of 1,000 vehicles runs, and a longer one gets a note" with scenari
     full = run_command("full.train")
     expect full.exit_code == 0 and full.stdout.count(">A</text>") == 1000
   })
+}
+
+test "an overgrown route above a train that's too long gets the note" with scenarios {
+  expect_note("via A grows 100\nengine\n{"mail\n".repeat(1000)}", "1:7")
+}
+
+test "a title of several words is asked for quotes" with scenarios {
+  remark = "\"Owl\" doesn't go with \"train\". A name of several words travels in double quotes."
+  expect_note("train Night Owl\nengine\nvia A\n", "1:13", remark)
 }
 
 test "a picture that leaves the sheet is still drawn, with advice" with scenarios {

@@ -127,6 +127,16 @@ test "the input isn't saved over even if it doesn't begin like a journey" with s
   })
 }
 
+test "a draft with no engine is left as it was, when it's both the input and the output"
+    with scenarios {
+  with_tool(() => {
+    write_file("draft.train", "sleeper\nvia A\n")
+    result = run_command("draft.train -o draft.train")
+    expect is_refusal(result) and result.stderr.contains("would overwrite the journey")
+    expect read_file("draft.train") == "sleeper\nvia A\n"
+  })
+}
+
 test "an empty file isn't taken for an empty journey" with scenarios {
   with_tool(() => {
     write_file("empty.svg", "")

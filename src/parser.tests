@@ -104,6 +104,10 @@ test "a route's mistake comes before a train's length just if it's on an earlier
   )
   expect is_blamed("{full_train()}[mail]\n{"via A\n".repeat(1002)}", :too_long)
 
+  // A route can't be judged if one of its lines can't be read, but other lines don't matter.
+  expect is_blamed("via A grows 100\n{full_train()}[mail]\nvia\nvia B grows 100", :too_long)
+  expect is_blamed("via A [grows] 100\n{full_train()}mail oops\noops\nfrom", :overgrown)
+
   // These routes are sound, though they wouldn't be if the program ended at the 1,001st vehicle.
   expect is_blamed("via A grows 100\n{full_train()}[mail]\nvia B shrinks 50", :too_long)
   expect is_blamed("{"via A\n".repeat(1002)}{full_train()}[mail]\nmail", :too_long)
@@ -280,6 +284,20 @@ test "a lender isn't called missing because a mistake comes before it, or is on 
   expect is_blamed(coupled([`tank like "A"`, "mail [size]", `mail "A"`]), :missing_number)
   expect is_blamed(coupled([`tank like "A"`, `mail "A" [like]`]), :missing_lender)
   expect is_blamed(coupled([`tank like "A"`, "mail\n".repeat(998), `[mail] "A"`]), :too_long)
+}
+
+test "a circle is followed through lines that have mistakes of their own" {
+  closing = each(`mail "B" oops like "A"`, `mail "B" size like "A"`, `engine "B" like "A"`)
+  expect is_blamed(coupled([`mail "A" like ["B"]`, "oops", closing]), :like_itself)
+}
+
+test "a name that's smudged or left open isn't one that `like` can find" {
+  expect is_blamed(coupled([`tank like ["A"]`, each(`mail "A`, "mail \"A\t\"")]), :unknown_lender)
+}
+
+test "a missing lender comes before a route's mistake, even one on an earlier line" {
+  train = "engine\nmail like [\"A\"]\n{"mail\n".repeat(each(400, 1000))}"
+  expect is_blamed("via A grows 100\n{train}", :unknown_lender)
 }
 
 // With so few names, twins, chains and circles are common.
