@@ -21,7 +21,7 @@ spec fn is_read(given: [Given], texts: [List<u8>], setting: Setting) -> Bool {
     some(found) => texts.has(setting.name.bytes) and match setting {
       :mirrors => true
       :like => found.lender is some(lender) and name_after_like(texts) == lender.name.bytes
-      else => identical(number_after(texts, setting.name), found.value)
+      else => found.number is some(number) and identical(number_after(texts, setting.name), number)
     }
     none => not texts.has(setting.name.bytes)
   }

@@ -42,26 +42,28 @@ spec fn has_no_words(source: Str) -> Bool {
 
 fn mistake(word: Word, problem: Problem) -> Mistake { Mistake { word, problem } }
 
-// The words that may follow the start of a line. Each takes a number in its range, but `mirrors`,
-// which takes nothing, and `like`, which takes a name.
-table Setting | low: F64   | high: F64 {
-  long        | 0          | 1_000_000
-  bend        | -360       | 360
-  size        | 0          | 1_000_000
-  ink         | 0          | 100
-  like        | 0          | 0
-  mirrors     | 0          | 0
-  shrinks     | 0          | 100
-  grows       | 0          | 1_000_000
-  turns       | -360       | 360
-  rattles     | 0          | 100
-  x           | -1_000_000 | 1_000_000
-  y           | -1_000_000 | 1_000_000
-  facing      | -360       | 360
-  scale       | 0          | 1_000_000
+// What a setting is followed by.
+type Operand = number(low: F64, high: F64) | name | nothing
+
+// The words that may follow the start of a line.
+table Setting | operand: Operand {
+  long        | :number(0, 1_000_000)
+  bend        | :number(-360, 360)
+  size        | :number(0, 1_000_000)
+  ink         | :number(0, 100)
+  like        | :name
+  mirrors     | :nothing
+  shrinks     | :number(0, 100)
+  grows       | :number(0, 1_000_000)
+  turns       | :number(-360, 360)
+  rattles     | :number(0, 100)
+  x           | :number(-1_000_000, 1_000_000)
+  y           | :number(-1_000_000, 1_000_000)
+  facing      | :number(-360, 360)
+  scale       | :number(0, 1_000_000)
 }
 
-// The engine's stroke is always straight and always shows.
+// The engine's stroke is always straight, and in full ink.
 const engine_settings: List<Setting> = [:long, :size]
 const carriage_settings: List<Setting> = [:long, :bend, :size, :ink, :like]
 const customs: List<Setting> = [:mirrors, :shrinks, :grows, :turns, :rattles]
@@ -70,21 +72,25 @@ const departure_settings: List<Setting> = [:x, :y, :facing, :scale]
 // Drawing squares its distances, which would overflow not far past this much growth.
 const greatest_zoom = 1e100
 
-data Given { setting: Setting, word: Word, value: F64, lender: Lender? = none }
+// A setting that a line has. `number` is none if the setting doesn't take one.
+data Given { setting: Setting, word: Word, number: F64? = none, lender: Lender? = none }
 
-fn value_of(given: [Given], setting: Setting) -> F64? {
-  given.first_where(each => each.setting == setting)?.value
+fn word_for(given: [Given], setting: Setting) -> Word? {
+  given.first_where(each => each.setting == setting)?.word
+}
+
+fn is_given(given: [Given], setting: Setting) -> Bool { given.any(each => each.setting == setting) }
+
+fn number_for(given: [Given], setting: Setting) -> F64? {
+  given.first_where(each => each.setting == setting)?.number
 }
 
 fn lender_of(given: [Given]) -> Lender? { given.first_where(each => each.setting == :like)?.lender }
 
-fn read_number(word: Word, setting: Setting) -> F64 {
+fn read_number(word: Word, setting: Setting, low: F64, high: F64) -> F64 {
   value = word.text.to_float() else fail mistake(word, :not_a_number)
   if value.is_nan() { fail mistake(word, :not_a_number) }
-  if not (setting.low <= value <= setting.high) {
-    fail mistake(word, :out_of_range(setting.name, setting.low, setting.high))
-  }
-
+  if not (low <= value <= high) { fail mistake(word, :out_of_range(setting.name, low, high)) }
   value
 }
 
@@ -119,23 +125,27 @@ fn read_settings(
       fail mistake(word, :unknown_setting(owner.text, choices, could_be_name, is_before_name))
     }
 
-    if value_of(given, setting) is not none { fail mistake(word, :said_twice) }
-    if setting == :mirrors {
-      given.push(Given { setting, word, value: 0 })
-      at += 1
-    } else if setting == :like {
-      given.push(Given { setting, word, value: 0, lender: read_lender(word, words[at + 1..]) })
-      at += 2
-    } else {
-      number = words.get(at + 1) else fail mistake(word, :missing_number)
-
-      // On a line that can't have it, `like` is a word like any other.
-      if Setting.from_name(number.text) is some(next) and (next != :like or allowed.has(next)) {
-        fail mistake(word, :missing_number)
+    if is_given(given, setting) { fail mistake(word, :said_twice) }
+    match setting.operand {
+      :nothing => {
+        given.push(Given { setting, word })
+        at += 1
       }
+      :name => {
+        given.push(Given { setting, word, lender: read_lender(word, words[at + 1..]) })
+        at += 2
+      }
+      :number(low, high) => {
+        number = words.get(at + 1) else fail mistake(word, :missing_number)
 
-      given.push(Given { setting, word, value: read_number(number, setting) })
-      at += 2
+        // On a line that can't have it, `like` is a word like any other.
+        if Setting.from_name(number.text) is some(next) and (next != :like or allowed.has(next)) {
+          fail mistake(word, :missing_number)
+        }
+
+        given.push(Given { setting, word, number: read_number(number, setting, low, high) })
+        at += 2
+      }
     }
   }
 
@@ -179,17 +189,17 @@ fn read_stop(via: Word, words: [Word]) -> Stop {
   if customs.any(custom => custom.name == name_word.text) { fail mistake(via, :missing_name) }
   name = read_name(name_word)
   given = read_settings(via, words[1..], customs, not name_word.is_quoted())
-  shrinking = 1 - (value_of(given, :shrinks) else 0) / 100
-  growing = 1 + (value_of(given, :grows) else 0) / 100
+  shrinking = 1 - (number_for(given, :shrinks) else 0) / 100
+  growing = 1 + (number_for(given, :grows) else 0) / 100
   country = Country {
     name,
-    mirrors: value_of(given, :mirrors) is not none,
+    mirrors: is_given(given, :mirrors),
     zoom: shrinking * growing,
-    turn: value_of(given, :turns) else 0,
-    rattle: (value_of(given, :rattles) else 0) / 100,
+    turn: number_for(given, :turns) else 0,
+    rattle: (number_for(given, :rattles) else 0) / 100,
   }
 
-  Stop { country, name: name_word, growth: given.first_where(each => each.setting == :grows)?.word }
+  Stop { country, name: name_word, growth: word_for(given, :grows) }
 }
 
 // Only a carriage that's `ahead` may lend, or changing it would alter what was drawn before it. If
@@ -210,10 +220,10 @@ fn read_carriage(stock: Stock, head: Word, words: [Word], ahead: [Carriage]) -> 
   // Each value is the number that follows its setting's name.
   spec settings = if is_named { texts_of(words)[1..] } else { texts_of(words) }
   prove every setting: Setting { is_read(given, settings, setting) }
-  prove identical(value_of(given, :long), number_after(settings, "long"))
-  prove identical(value_of(given, :bend), number_after(settings, "bend"))
-  prove identical(value_of(given, :size), number_after(settings, "size"))
-  prove identical(value_of(given, :ink), number_after(settings, "ink"))
+  prove identical(number_for(given, :long), number_after(settings, "long"))
+  prove identical(number_for(given, :bend), number_after(settings, "bend"))
+  prove identical(number_for(given, :size), number_after(settings, "size"))
+  prove identical(number_for(given, :ink), number_after(settings, "ink"))
 
   lender = lender_of(given)
   lent = if lender is some(named) {
@@ -225,13 +235,13 @@ fn read_carriage(stock: Stock, head: Word, words: [Word], ahead: [Carriage]) -> 
   usual = lent else Act.standard(stock)
   act = Act {
     stock,
-    long: value_of(given, :long) else usual.long,
-    bend: value_of(given, :bend) else usual.bend,
-    size: value_of(given, :size) else usual.size,
-    ink: value_of(given, :ink) else usual.ink,
+    long: number_for(given, :long) else usual.long,
+    bend: number_for(given, :bend) else usual.bend,
+    size: number_for(given, :size) else usual.size,
+    ink: number_for(given, :ink) else usual.ink,
   }
 
-  borrows = carriage_settings.any(setting => value_of(given, setting) is none)
+  borrows = [Setting.long, :bend, :size, :ink].any(setting => not is_given(given, setting))
   unmet = if borrows and lent is none { lender?.word } else { none }
   (Carriage { act, name, line: head.line }, unmet)
 }
@@ -242,10 +252,10 @@ fn read_departure(head: Word, words: [Word]) -> Departure {
   given = read_settings(head, words, departure_settings, could_start_with_name: false)
   usual = Departure {}
   Departure {
-    x: value_of(given, :x) else usual.x,
-    y: value_of(given, :y) else usual.y,
-    facing: value_of(given, :facing) else usual.facing,
-    scale: value_of(given, :scale) else usual.scale,
+    x: number_for(given, :x) else usual.x,
+    y: number_for(given, :y) else usual.y,
+    facing: number_for(given, :facing) else usual.facing,
+    scale: number_for(given, :scale) else usual.scale,
   }
 }
 
