@@ -1,7 +1,7 @@
 // The conductor's notes: everything that's said to the author about a program.
 import unicode
 import ./journey { Departure, Journey, longest_train }
-import ./parser { Mistake }
+import ./parser { Mistake, Slot }
 import ./travel { Turn }
 
 // The fewest letters to add, drop or change to turn one word into the other.
@@ -20,31 +20,46 @@ fn edit_distance(typed: [u8], known: [u8]) -> Int {
   row[known.size]
 }
 
-fn likely_meant(typed: Str, choices: [Text], is_before_name: Bool) -> Text? {
-  lower = typed.lower_ascii()
-
-  // `like` only helps before a name, and where it doesn't belong, it's no slip for another word.
-  guesses =
-    choices.filter(choice => if choice == "like" { is_before_name } else { lower != "like" })
-
-  // "ink" never wins a tie. It's as close to "liek" as "like" is, and too short to be offered.
-  closest = try guesses.min_by(choice => (edit_distance(lower, choice), choice == "ink"))
-  if edit_distance(lower, closest) <= min(closest.size / 2, 2) { closest } else { none }
+// A short word has to be matched more closely, or almost anything would pass for it.
+fn is_slip_for(typed: Str, known: Str) -> Bool {
+  edit_distance(typed, known) <= min(known.size / 2, 2)
 }
 
-fn offer(
-  typed: Str,
-  choices: [Text],
-  could_be_name: Bool = false,
-  is_before_name: Bool = false,
-) -> Text {
-  if likely_meant(typed, choices, is_before_name) is some(meant) {
-    return "Might you have meant \"{meant}\"?"
-  }
+// On a tie, this is the first of them.
+fn closest(typed: Str, choices: [Text]) -> Text? {
+  choices.min_by(choice => edit_distance(typed, choice))
+}
 
-  if choices.is_empty() { return "A name of several words travels in double quotes." }
-  listed = "May I offer you one of these: {choices.join(", ")}?"
-  if not could_be_name { return listed }
+// The closest keyword, if it's close enough.
+fn guess_keyword(typed: Str, keywords: [Text]) -> Text? {
+  keyword = try closest(typed, keywords)
+  if is_slip_for(typed, keyword) { keyword } else { none }
+}
+
+// `like` only helps before a name, and where it doesn't belong, it's no slip for another word.
+fn would_help(setting: Str, typed: Str, slot: Slot) -> Bool {
+  if setting == "like" { slot.is_before_name } else { typed != "like" }
+}
+
+// The closest of the settings that would help and are close enough.
+fn guess_setting(typed: Str, slot: Slot) -> Text? {
+  likely = slot.settings.filter(each => would_help(each, typed, slot) and is_slip_for(typed, each))
+  closest(typed, likely)
+}
+
+fn ask_about(guess: Str) -> Text { "Might you have meant \"{guess}\"?" }
+
+fn offer_all(choices: [Text]) -> Text { "May I offer you one of these: {choices.join(", ")}?" }
+
+fn offer_keyword(typed: Str, keywords: [Text]) -> Text {
+  if guess_keyword(typed.lower_ascii(), keywords) is some(guess) { return ask_about(guess) }
+  offer_all(keywords)
+}
+
+fn offer_setting(typed: Str, slot: Slot) -> Text {
+  if guess_setting(typed.lower_ascii(), slot) is some(guess) { return ask_about(guess) }
+  listed = offer_all(slot.settings)
+  if not slot.could_be_name { return listed }
   "{listed} If it's a name, or part of one, the whole name travels in \"double quotes\"."
 }
 
@@ -66,10 +81,13 @@ fn remark(mistake: Mistake) -> Text {
   typed = legible(mistake.word.text)
   word = if mistake.word.is_quoted() { typed } else { "\"{typed}\"" }
   match mistake.problem {
-    :unknown_line(_) | :unknown_setting(_, _, _, _) | :not_a_number if mistake.word.is_quoted() => "Pardon me, but {word} is in quotes. Those are only for a name, which comes second on its line or after \"like\"."
-    :unknown_line(choices) =>
-      "Pardon me, but we have no {word} on this railway. {offer(typed, choices)}"
-    :unknown_setting(owner, choices, could_be_name, is_before_name) => "Pardon me, but {word} doesn't go with \"{owner}\". {offer(typed, choices, could_be_name, is_before_name)}"
+    :unknown_line(_) | :unknown_setting(_) | :after_title | :not_a_number
+      if mistake.word.is_quoted() => "Pardon me, but {word} is in quotes. Those are only for a name, which comes second on its line or after \"like\"."
+    :unknown_line(keywords) =>
+      "Pardon me, but we have no {word} on this railway. {offer_keyword(typed, keywords)}"
+    :unknown_setting(slot) =>
+      "Pardon me, but {word} doesn't go with \"{slot.keyword}\". {offer_setting(typed, slot)}"
+    :after_title => "Pardon me, but {word} doesn't go with \"train\". A name of several words travels in double quotes."
     :said_twice => "Pardon me, but I already have a {word} from you. Would you keep just one?"
     :missing_number => "Pardon me, but {word} is expecting a number. Would you put one after it?"
     :not_a_number => "Forgive me, but I can't read {word} as a number. 40 or 12.5 would do nicely."

@@ -8,8 +8,9 @@ import ./words { Word, spellings, texts_of }
 pub data Mistake { word: Word, problem: Problem }
 
 pub type Problem =
-  | unknown_line(choices: List<Text>)
-  | unknown_setting(owner: Text, choices: List<Text>, could_be_name: Bool, is_before_name: Bool)
+  | unknown_line(keywords: List<Text>)
+  | unknown_setting(Slot)
+  | after_title
   | said_twice
   | missing_number
   | not_a_number
@@ -28,6 +29,14 @@ pub type Problem =
   | no_route
   | never_reached(country_count: Size)
   | overgrown
+
+// A place on a line where a setting was expected.
+pub data Slot {
+  keyword: Text,         // The line's first word.
+  settings: List<Text>,  // Those that the line may have.
+  could_be_name: Bool,   // A name whose quotes were left off could stand here.
+  is_before_name: Bool,  // The next word is in quotes.
+}
 
 // The word that's blamed is in the program, unless the program has no words at all.
 pub spec fn Mistake.points_into(self, source: Str) -> Bool {
@@ -96,7 +105,7 @@ fn read_number(word: Word, setting: Setting, low: F64, high: F64) -> F64 {
 
 // With `could_start_with_name`, the first word stands where a name's quotes may have been left off.
 fn read_settings(
-  owner: Word,
+  head: Word,
   words: [Word],
   allowed: [Setting],
   could_start_with_name: Bool,
@@ -119,10 +128,14 @@ fn read_settings(
 
     word = words[at]
     setting = allowed.first_where(each => each.name == word.text) else {
-      choices = allowed.map(each => "{each.name}")
-      could_be_name = could_start_with_name and at == 0
-      is_before_name = words.get(at + 1) is some(next) and next.is_quoted()
-      fail mistake(word, :unknown_setting(owner.text, choices, could_be_name, is_before_name))
+      slot = Slot {
+        keyword: head.text,
+        settings: allowed.map(each => "{each.name}"),
+        could_be_name: could_start_with_name and at == 0,
+        is_before_name: words.get(at + 1) is some(next) and next.is_quoted(),
+      }
+
+      fail mistake(word, :unknown_setting(slot))
     }
 
     if is_given(given, setting) { fail mistake(word, :said_twice) }
@@ -261,10 +274,7 @@ fn read_departure(head: Word, words: [Word]) -> Departure {
 
 fn read_title(head: Word, words: [Word]) -> Text {
   title = read_name(words.first() else fail mistake(head, :missing_name))
-  if words.get(1) is some(extra) {
-    fail mistake(extra, :unknown_setting(head.text, [], false, false))
-  }
-
+  if words.get(1) is some(extra) { fail mistake(extra, :after_title) }
   title
 }
 
@@ -318,8 +328,8 @@ fn Draft.add_line(edit self, head: Word, rest: [Word]) {
     if @departure is not none { fail mistake(head, :said_twice) }
     @departure = read_departure(head, rest)
   } else {
-    choices = Stock.all.map(stock => "{stock.name}") + ["via", "train", "from"]
-    fail mistake(head, :unknown_line(choices))
+    keywords = Stock.all.map(stock => "{stock.name}") + ["via", "train", "from"]
+    fail mistake(head, :unknown_line(keywords))
   }
 }
 

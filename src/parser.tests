@@ -55,8 +55,18 @@ fn is_blamed(marked: Str, problem: Problem) -> Bool {
   blame(marked.replace("[", "").replace("]", "")) == ("{marked}", problem)
 }
 
-expect is_blamed("engine [bend] 5", :unknown_setting("engine", ["long", "size"], true, false))
-expect is_blamed("train Night [Owl]", :unknown_setting("train", [], false, false))
+// The problem with an unknown word that comes straight after `engine`.
+fn unknown_to_engine(is_before_name: Bool) -> Problem {
+  :unknown_setting(Slot {
+    keyword: "engine",
+    settings: ["long", "size"],
+    could_be_name: true,
+    is_before_name,
+  })
+}
+
+expect is_blamed("engine [bend] 5", unknown_to_engine(is_before_name: false))
+expect is_blamed("train Night [Owl]", :after_title)
 expect is_blamed("engine long 1 [long] 2", :said_twice)
 expect is_blamed("train A\n[train] B", :said_twice)
 expect is_blamed("from\n[from]", :said_twice)
@@ -239,7 +249,7 @@ test "a badly written `like` is blamed on the exact word" {
 }
 
 test "`like` means nothing to the engine, a country or the departure" {
-  expect is_blamed(`engine [like] "A"`, :unknown_setting("engine", ["long", "size"], true, true))
+  expect is_blamed(`engine [like] "A"`, unknown_to_engine(is_before_name: true))
   expect is_blamed("{each("engine long", "via A turns", "from x")} [like]", :not_a_number)
   expect blame("train like\nengine \"like\"\nvia like").1 is none
 }
