@@ -14,13 +14,18 @@ spec fn name_after_like(texts: [List<u8>]) -> List<u8>? {
   name_in(try texts.get(at + 1))
 }
 
-// `given` has the setting just if `texts` names it, and then has the number or name that follows
-// it.
+spec fn has_name_after_like(texts: [List<u8>]) -> Bool {
+  texts.find("like".bytes) is some(at)
+    and texts.get(at + 1) is some(name)
+    and name.starts_with("\"")
+}
+
+// `given` has the setting just if `texts` names it, and then has any number that follows it.
 spec fn is_read(given: [Given], texts: [List<u8>], setting: Setting) -> Bool {
   match given.first_where(each => each.setting == setting) {
     some(found) => texts.has(setting.name.bytes) and match setting {
       :mirrors => true
-      :like => found.lender is some(lender) and name_after_like(texts) == lender.name.bytes
+      :like => has_name_after_like(texts)
       else => found.number is some(number) and identical(number_after(texts, setting.name), number)
     }
     none => not texts.has(setting.name.bytes)
@@ -43,7 +48,7 @@ spec fn has_settings(settings: [List<u8>], usual: Act?, act: Act) -> Bool {
     and identical(number_after(settings, "ink") else usual?.ink, act.ink)
 }
 
-// In the next three, `texts` is the words after the line's first.
+// In the next four, `texts` is the words after the line's first.
 spec fn describes_carriage(texts: [List<u8>], ahead: [Carriage], carriage: Carriage) -> Bool {
   opaque
 
@@ -60,6 +65,26 @@ spec fn describes_carriage(texts: [List<u8>], ahead: [Carriage], carriage: Carri
   } else {
     carriage.name is none
   }) and has_settings(settings, usual, carriage.act)
+}
+
+spec fn describes_vehicle(texts: [List<u8>], vehicle: Vehicle) -> Bool {
+  opaque
+
+  is_named = texts.size > 0 and texts[0].starts_with("\"")
+  settings = if is_named { texts[1..] } else { texts }
+  (if is_named {
+    vehicle.name is some(name) and name.bytes == name_in(texts[0])
+  } else {
+    vehicle.name is none
+  })
+    and (match vehicle.lender {
+      some(lender) => name_after_like(settings) == lender.name.bytes
+      none => name_after_like(settings) is none
+    })
+    and identical(number_for(vehicle.given, :long), number_after(settings, "long"))
+    and identical(number_for(vehicle.given, :bend), number_after(settings, "bend"))
+    and identical(number_for(vehicle.given, :size), number_after(settings, "size"))
+    and identical(number_for(vehicle.given, :ink), number_after(settings, "ink"))
 }
 
 spec fn describes_country(texts: [List<u8>], country: Country) -> Bool {
@@ -144,6 +169,17 @@ spec fn is_numbered(lines: [Str], train: [Carriage]) -> Bool {
   train.map(carriage => carriage.line) == carriage_line_numbers(lines)
 }
 
+spec fn are_numbered(lines: [Str], vehicles: [Vehicle]) -> Bool {
+  vehicles.map(vehicle => vehicle.keyword.line) == carriage_line_numbers(lines)
+}
+
+// The line with this number has the 1,001st vehicle.
+spec fn is_surplus_line(lines: [Str], number: Int) -> Bool {
+  1 <= number <= lines.size
+    and is_carriage_line(lines[number - 1])
+    and carriage_lines(lines[..number - 1]).size == 1000
+}
+
 // The train and the route are the carriages' lines and the `via` lines, all of them and in order.
 pub spec fn describes(lines: [Str], journey: Journey) -> Bool {
   vias = lines_of(lines, "via")
@@ -157,13 +193,32 @@ pub spec fn describes(lines: [Str], journey: Journey) -> Bool {
     }
 }
 
+spec fn is_vehicle_on(line: Str, vehicle: Vehicle) -> Bool {
+  begins_with(line, vehicle.stock.name) and describes_vehicle(after_keyword(line), vehicle)
+}
+
+spec fn lists_vehicles(lines: [Str], vehicles: [Vehicle]) -> Bool {
+  vehicles.size == lines.size
+    and every at, vehicle in vehicles { is_vehicle_on(lines[at], vehicle) }
+}
+
+// Whatever line a vehicle was read from, its carriage is what that line means.
+spec fn is_coupled_from(vehicles: [Vehicle], train: [Carriage]) -> Bool {
+  train.size == vehicles.size and every at, carriage in train {
+    carriage.act.stock == vehicles[at].stock
+      and carriage.line == vehicles[at].keyword.line
+      and every line: Str {
+        if is_vehicle_on(line, vehicles[at]) { is_carriage_on(line, train[..at], carriage) }
+      }
+  }
+}
+
 spec fn Draft.is_read_from(self, lines: [Str]) -> Bool {
   opaque
 
   vias = lines_of(lines, "via")
   froms = lines_of(lines, "from")
-  @train.size == carriage_lines(lines).size
-    and (if @unmet_lender is none { lists_train(carriage_lines(lines), @train) })
+  lists_vehicles(carriage_lines(lines), @vehicles)
     and @stops.size == vias.size
     and (every at, stop in @stops { is_country_on(vias[at], stop.country) })
     and match @departure {
@@ -177,14 +232,12 @@ spec fn Draft.adds_to(self, before: Draft, keyword: [u8], texts: [List<u8>]) -> 
   opaque
 
   has_train = if any stock: Stock { stock.name.bytes == keyword } {
-    @train.last() is some(last)
-      and identical(@train, before.train + [last])
-      and last.act.stock.name.bytes == keyword
-      and if @unmet_lender is none {
-        before.unmet_lender is none and describes_carriage(texts, before.train, last)
-      }
+    @vehicles.last() is some(last)
+      and identical(@vehicles, before.vehicles + [last])
+      and last.stock.name.bytes == keyword
+      and describes_vehicle(texts, last)
   } else {
-    identical(@train, before.train) and @unmet_lender == before.unmet_lender
+    identical(@vehicles, before.vehicles)
   }
 
   has_route = if keyword == "via".bytes {

@@ -1,25 +1,27 @@
-// Reads `like`, and finds those of its mistakes that only show against the whole train.
+// What `like` means for the whole train: what each carriage borrows, and the three mistakes that
+// no line shows by itself.
 part of parser
 
-// The name that follows `like`, and the word that it's written as.
-data Lender { name: Text, word: Word }
+// The names in the whole train as written, even on lines that have mistakes.
+type Roll {
+  places: Map<Text, Size> = Map(),  // Where the first vehicle with each name is.
+  lenders: List<Lender?> = [],      // What each vehicle is like.
+  has_lender: Bool = false,
+}
+  claim every _, place in @places { place < @lenders.size }
 
-fn read_lender(like: Word, rest: [Word]) -> Lender {
-  word = rest.first() else fail mistake(like, :missing_lender)
-  if not word.is_quoted() { fail mistake(like, :missing_lender) }
-  Lender { name: read_name(word), word }
+spec fn Roll.stands_in(self, source: Str) -> Bool {
+  every each in @lenders {
+    if each is some(lender) { lender.word.stands_in(source) }
+  }
 }
 
-// These two make out what they can of a carriage's line, which may have mistakes of its own.
-fn name_among(words: [Word]) -> Text? {
-  word = try words.first()
-  if not word.is_quoted() { return none }
-  read_name(word) catch _ { return none }
-}
+fn Roll.add(edit self, vehicle: Vehicle) {
+  claim @lenders == old @lenders + [vehicle.lender]
 
-fn lender_among(words: [Word]) -> Lender? {
-  at = try words.find_where(word => word.text == "like")
-  read_lender(words[at], words[at + 1..]) catch _ { return none }
+  if vehicle.name is some(name) and not @places.has(name) { @places[name] = @lenders.size }
+  if vehicle.lender is not none { @has_lender = true }
+  @lenders.push(vehicle.lender)
 }
 
 // `links` has the place of each carriage's lender. A circle that's longer than any train is left to
@@ -41,32 +43,83 @@ fn is_like_itself(links: [Size?], start: Size) -> Bool {
 
 // Fails at the first name after `like` that no carriage has, or that leads back to its own line.
 // If another word has been `blamed`, only the names before that count.
-fn check_lenders(source: Str, blamed: Word?) {
-  claim if fails Mistake(found) { found.word.stands_in(source) and found.problem != :too_long }
-
-  if not source.contains("like") { return }
-  var places = Map<Text, Size>(), lenders = List<Lender?>()
-  for index, line in source.lines() {
-    invariant every _, place in places { place < lenders.size }
-    invariant every each in lenders {
-      if each is some(lender) { lender.word.stands_in(source) }
-    }
-
-    on_line = words.of_line(line, index + 1)
-    head = on_line.first() else continue
-    if Stock.from_name(head.text) is none { continue }
-    if name_among(on_line[1..]) is some(name) and not places.has(name) {
-      places[name] = lenders.size
-    }
-
-    lenders.push(lender_among(on_line[1..]))
+fn Roll.check(self, blamed: Word?) {
+  claim if fails Mistake(found) {
+    found.problem != :too_long and any lender in @lenders { lender?.word == found.word }
   }
 
-  links: List<Size?> = lenders.map(lender => places.get(try lender?.name))
-  for place, lender in lenders {
+  links: List<Size?> = @lenders.map(lender => @places.get(try lender?.name))
+  for place, lender in @lenders {
     word = lender?.word else continue
-    if blamed is some(other) and (other.line, other.start) <= (word.line, word.start) { return }
+    if blamed is some(other) and not word.is_before(other) { return }
     if links[place] is none { fail mistake(word, :unknown_lender) }
     if is_like_itself(links, place) { fail mistake(word, :like_itself) }
   }
+}
+
+fn Vehicle.gives_every_number(self) -> Bool {
+  [Setting.long, :bend, :size, :ink].all(setting => number_for(@given, setting) is not none)
+}
+
+// Where the numbers that a line leaves out come from. Only a carriage that's `ahead` may lend, or
+// changing it would alter what was drawn before it.
+fn Vehicle.fallback(self, ahead: [Carriage]) -> Act {
+  claim if fails Mistake(found) {
+    found.problem == :lender_behind and @lender?.word == found.word
+  }
+
+  claim if succeeds {
+    match @lender {
+      some(lender) => identical(lent_by(ahead, lender.name), result) or @gives_every_number()
+      none => identical(result, Act.standard(@stock))
+    }
+  }
+
+  lender = @lender else return Act.standard(@stock)
+  if ahead.first_where(each => each.name == lender.name) is some(found) { return found.act }
+  if not @gives_every_number() { fail mistake(lender.word, :lender_behind) }
+  Act.standard(@stock)
+}
+
+fn Vehicle.coupled_behind(self, ahead: [Carriage]) -> Carriage {
+  claim if fails Mistake(found) {
+    found.problem == :lender_behind and @lender?.word == found.word
+  }
+
+  claim if succeeds { result.act.stock == @stock and result.line == @keyword.line }
+  claim if succeeds {
+    every line: Str {
+      if is_vehicle_on(line, self) { is_carriage_on(line, ahead, result) }
+    }
+  }
+
+  usual = @fallback(ahead)
+  act = Act {
+    stock: @stock,
+    long: number_for(@given, :long) else usual.long,
+    bend: number_for(@given, :bend) else usual.bend,
+    size: number_for(@given, :size) else usual.size,
+    ink: number_for(@given, :ink) else usual.ink,
+  }
+
+  Carriage { act, name: @name, line: @keyword.line }
+}
+
+// Gives each vehicle all its numbers, or fails at the first that would borrow from behind.
+fn couple(vehicles: [Vehicle]) -> List<Carriage> {
+  claim if fails Mistake(found) {
+    found.problem == :lender_behind
+      and any vehicle in vehicles { vehicle.lender?.word == found.word }
+  }
+
+  claim if succeeds { is_coupled_from(vehicles, result) }
+
+  var train = List<Carriage>()
+  for at, vehicle in vehicles {
+    invariant is_coupled_from(vehicles[..at], train)
+
+    train.push(vehicle.coupled_behind(train))
+  }
+
+  train
 }

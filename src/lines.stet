@@ -29,7 +29,7 @@ const customs: List<Setting> = [:mirrors, :shrinks, :grows, :turns, :rattles]
 const departure_settings: List<Setting> = [:x, :y, :facing, :scale]
 
 // A setting that a line has. `number` is none if the setting doesn't take one.
-data Given { setting: Setting, word: Word, number: F64? = none, lender: Lender? = none }
+data Given { setting: Setting, word: Word, number: F64? = none }
 
 fn word_for(given: [Given], setting: Setting) -> Word? {
   given.first_where(each => each.setting == setting)?.word
@@ -41,8 +41,6 @@ fn number_for(given: [Given], setting: Setting) -> F64? {
   given.first_where(each => each.setting == setting)?.number
 }
 
-fn lender_of(given: [Given]) -> Lender? { given.first_where(each => each.setting == :like)?.lender }
-
 fn read_number(word: Word, setting: Setting, low: F64, high: F64) -> F64 {
   value = word.text.to_float() else fail mistake(word, :not_a_number)
   if value.is_nan() { fail mistake(word, :not_a_number) }
@@ -51,6 +49,7 @@ fn read_number(word: Word, setting: Setting, low: F64, high: F64) -> F64 {
 }
 
 // With `could_start_with_name`, the first word stands where a name's quotes may have been left off.
+// The name after `like` is left for `read_vehicle`.
 fn read_settings(
   head: Word,
   words: [Word],
@@ -59,9 +58,7 @@ fn read_settings(
 ) -> List<Given> {
   claim if fails Mistake(found) { words.has(found.word) and found.problem != :too_long }
   claim if succeeds {
-    every each in result {
-      words.has(each.word) and if each.lender is some(lender) { words.has(lender.word) }
-    }
+    every each in result { words.has(each.word) }
   }
 
   claim if succeeds {
@@ -74,12 +71,13 @@ fn read_settings(
     invariant every setting: Setting { is_read(given, texts_of(words)[..at], setting) }
 
     word = words[at]
+    is_before_name = words.get(at + 1) is some(next) and next.is_quoted()
     setting = allowed.first_where(each => each.name == word.text) else {
       slot = Slot {
         keyword: head.text,
         settings: allowed.map(each => "{each.name}"),
         could_be_name: could_start_with_name and at == 0,
-        is_before_name: words.get(at + 1) is some(next) and next.is_quoted(),
+        is_before_name,
       }
 
       fail mistake(word, :unknown_setting(slot))
@@ -92,7 +90,8 @@ fn read_settings(
         at += 1
       }
       :name => {
-        given.push(Given { setting, word, lender: read_lender(word, words[at + 1..]) })
+        if not is_before_name { fail mistake(word, :missing_lender) }
+        given.push(Given { setting, word })
         at += 2
       }
       :number(low, high) => {
@@ -140,7 +139,10 @@ spec fn Stop.stands_in(self, source: Str) -> Bool {
 
 fn read_stop(via: Word, words: [Word]) -> Stop {
   claim if succeeds { describes_country(texts_of(words), result.country) }
-  claim if fails Mistake(found) { found.word == via or words.has(found.word) }
+  claim if fails Mistake(found) {
+    (found.word == via or words.has(found.word)) and found.problem != :too_long
+  }
+
   claim if succeeds {
     words.has(result.name) and if result.growth is some(word) { words.has(word) }
   }
@@ -162,48 +164,93 @@ fn read_stop(via: Word, words: [Word]) -> Stop {
   Stop { country, name: name_word, growth: word_for(given, :grows) }
 }
 
-// Only a carriage that's `ahead` may lend, or changing it would alter what was drawn before it. If
-// the line needs a setting from any other, the name after `like` is returned too, to be blamed.
-fn read_carriage(stock: Stock, head: Word, words: [Word], ahead: [Carriage]) -> (Carriage, Word?) {
-  claim if succeeds {
-    result.0.act.stock == stock and match result.1 {
-      some(unmet) => words.has(unmet)
-      none => describes_carriage(texts_of(words), ahead, result.0)
+// The name that follows `like`, and the word that it's written as.
+data Lender { name: Text, word: Word }
+
+// A vehicle as its line has it, before it has borrowed anything.
+data Vehicle {
+  stock: Stock,
+  keyword: Word,
+  name: Text? = none,
+  lender: Lender? = none,
+  given: List<Given> = [],
+}
+
+spec fn Vehicle.stands_in(self, source: Str) -> Bool {
+  @keyword.stands_in(source) and if @lender is some(lender) { lender.word.stands_in(source) }
+}
+
+fn quoted_after_like(words: [Word]) -> Word? {
+  claim if result is some(word) {
+    words.has(word) and name_after_like(texts_of(words)) == name_in(word.text)
+  }
+
+  claim if result is none { not has_name_after_like(texts_of(words)) }
+
+  at = try words.find_where(word => word.text == "like")
+  word = try words.get(at + 1)
+  if word.is_quoted() { word } else { none }
+}
+
+fn name_or_mistake(word: Word, edit earliest: Mistake?) -> Text? {
+  read_name(word) catch found {
+    keep_earlier(edit earliest, found)
+    return none
+  }
+}
+
+// `earliest` is the program's earliest mistake so far, and this line's mistakes go there too. The
+// two names are read whatever else is wrong, since `like` is judged against the whole train as
+// written.
+fn read_vehicle(stock: Stock, keyword: Word, words: [Word], edit earliest: Mistake?) -> Vehicle {
+  claim result.stock == stock and result.keyword == keyword
+  claim if result.lender is some(lender) { words.has(lender.word) }
+  claim identical(earliest, old earliest)
+    or (earliest is some(found) and words.has(found.word) and found.problem != :too_long)
+  claim if earliest is none { describes_vehicle(texts_of(words), result) }
+
+  var vehicle = Vehicle { stock, keyword }
+  is_named = words.first() is some(first) and first.is_quoted()
+  if is_named { vehicle.name = name_or_mistake(words[0], edit earliest) }
+
+  settings = if is_named { words[1..] } else { words }
+  if earliest is none {
+    allowed = if stock == :engine { engine_settings[..] } else { carriage_settings[..] }
+    vehicle.given = read_settings(keyword, settings, allowed, not is_named) catch found {
+      earliest = found
+      []
     }
   }
 
-  is_named = words.first() is some(first) and first.is_quoted()
-  name: Text? = if is_named { read_name(words[0]) } else { none }
-  allowed = if stock == :engine { engine_settings[..] } else { carriage_settings[..] }
-  given = read_settings(head, if is_named { words[1..] } else { words }, allowed, not is_named)
-
-  // Each value is the number that follows its setting's name.
-  spec settings = if is_named { texts_of(words)[1..] } else { texts_of(words) }
-  prove every setting: Setting { is_read(given, settings, setting) }
-  prove identical(number_for(given, :long), number_after(settings, "long"))
-  prove identical(number_for(given, :bend), number_after(settings, "bend"))
-  prove identical(number_for(given, :size), number_after(settings, "size"))
-  prove identical(number_for(given, :ink), number_after(settings, "ink"))
-
-  lender = lender_of(given)
-  lent = if lender is some(named) {
-    ahead.first_where(each => each.name == named.name)?.act
-  } else {
-    none
+  if quoted_after_like(settings) is some(word)
+      and name_or_mistake(word, edit earliest) is some(name) {
+    vehicle.lender = Lender { name, word }
   }
 
-  usual = lent else Act.standard(stock)
-  act = Act {
-    stock,
-    long: number_for(given, :long) else usual.long,
-    bend: number_for(given, :bend) else usual.bend,
-    size: number_for(given, :size) else usual.size,
-    ink: number_for(given, :ink) else usual.ink,
+  // Each number is the one that follows its setting's name.
+  spec texts = if is_named { texts_of(words)[1..] } else { texts_of(words) }
+  prove texts == texts_of(settings)
+  prove if earliest is none {
+    every setting: Setting { is_read(vehicle.given, texts, setting) }
   }
 
-  borrows = [Setting.long, :bend, :size, :ink].any(setting => not is_given(given, setting))
-  unmet = if borrows and lent is none { lender?.word } else { none }
-  (Carriage { act, name, line: head.line }, unmet)
+  prove if earliest is none {
+    identical(number_for(vehicle.given, :long), number_after(texts, "long"))
+  }
+
+  prove if earliest is none {
+    identical(number_for(vehicle.given, :bend), number_after(texts, "bend"))
+  }
+
+  prove if earliest is none {
+    identical(number_for(vehicle.given, :size), number_after(texts, "size"))
+  }
+
+  prove if earliest is none {
+    identical(number_for(vehicle.given, :ink), number_after(texts, "ink"))
+  }
+
+  vehicle
 }
 
 fn read_departure(head: Word, words: [Word]) -> Departure {

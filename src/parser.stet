@@ -1,4 +1,5 @@
-// Reads a program, or finds its first mistake and the word that's to blame.
+// Reads a program, or finds its first mistake and the word that's to blame. `parse` has the order
+// in which mistakes are looked for.
 part grammar, lenders, lines
 
 import ./journey { Act, Carriage, Country, Departure, Journey, Stock, longest_train }
@@ -51,50 +52,80 @@ spec fn has_no_words(source: Str) -> Bool {
 
 fn mistake(word: Word, problem: Problem) -> Mistake { Mistake { word, problem } }
 
+fn keep_earlier(edit earliest: Mistake?, take found: Mistake) {
+  if earliest is some(kept) and not found.word.is_before(kept.word) { return }
+  earliest = found
+}
+
 // What has been read so far.
 data Draft {
+  first_word: Word? = none,
   title: Text? = none,
   departure: Departure? = none,
-  train: List<Carriage> = [],
-  last_carriage: Word? = none,
-  unmet_lender: Word? = none,  // The first that was needed, and wasn't ahead of its borrower.
+  vehicles: List<Vehicle> = [],  // Only those above any mistake.
+  length: Size = 0,              // This counts those below it too.
+  roll: Roll = Roll {},
   stops: List<Stop> = [],
+  mistake: Mistake? = none,  // The earliest that shows on its own line.
 }
 
 // Every word that's been kept for a later note is in the program.
 spec fn Draft.quotes(self, source: Str) -> Bool {
-  (if @last_carriage is some(word) { word.stands_in(source) })
-    and (if @unmet_lender is some(word) { word.stands_in(source) })
+  (if @first_word is some(word) { word.stands_in(source) })
+    and (if @mistake is some(found) { found.word.stands_in(source) })
+    and (every vehicle in @vehicles { vehicle.stands_in(source) })
+    and @roll.stands_in(source)
     and every stop in @stops { stop.stands_in(source) }
 }
 
-fn Draft.add_line(edit self, head: Word, rest: [Word]) {
-  claim if fails Mistake(found) { found.word == head or rest.has(found.word) }
-  claim if fails Mistake(found) {
-    if found.problem == :too_long {
-      found.word == head and Stock.from_name(head.text) is not none and old @train.size == 1000
-    }
+spec fn Draft.has_sound_train(self) -> Bool {
+  @length == @vehicles.size <= 1000
+    and if @vehicles.first() is some(first) { first.stock == :engine }
+}
+
+// A program may be of any size, so past a mistake we only keep what could show up an earlier one.
+// A `like` above it needs the rest of the train's names.
+fn Draft.needs_names(self) -> Bool { @mistake is none or @roll.has_lender }
+
+// A route that begins above the vehicle that's one too many needs the rest of its stops.
+fn Draft.needs_stops(self) -> Bool {
+  found = @mistake else return true
+  found.problem == :too_long and not @stops.is_empty()
+}
+
+// What's wrong with putting this stock behind `length` vehicles.
+fn coupling_problem(stock: Stock, length: Size) -> Problem? {
+  if length == longest_train { return :too_long }
+  if length == 0 and stock != :engine { return :engine_not_first }
+  if length > 0 and stock == :engine { return :second_engine }
+  none
+}
+
+fn Draft.add_vehicle(edit self, stock: Stock, head: Word, rest: [Word]) {
+  if @mistake is none and coupling_problem(stock, @length) is some(problem) {
+    @mistake = mistake(head, problem)
   }
 
-  claim if succeeds { @adds_to(old self, head.text, texts_of(rest)) }
-  claim if succeeds and old @train.is_empty() { head.text is "train" | "from" | "via" | "engine" }
-  claim if succeeds {
-    @train.map(carriage => carriage.line)
-      == (old @train).map(carriage => carriage.line)
-        + if Stock.from_name(head.text) is none { [] } else { [head.line] }
+  @length += 1
+  if not @needs_names() { return }
+  vehicle = read_vehicle(stock, head, rest, edit @mistake)
+  @roll.add(vehicle)
+  if @mistake is none { @vehicles.push(vehicle) }
+}
+
+fn Draft.add_stop(edit self, head: Word, rest: [Word]) {
+  if not @needs_stops() { return }
+  stop = read_stop(head, rest) catch found {
+    keep_earlier(edit @mistake, found)
+    @stops.clear()  // A route with a gap in it can't be judged.
+    return
   }
 
-  if Stock.from_name(head.text) is some(stock) {
-    if @train.size == longest_train { fail mistake(head, :too_long) }
-    if @train.is_empty() and stock != :engine { fail mistake(head, :engine_not_first) }
-    if not @train.is_empty() and stock == :engine { fail mistake(head, :second_engine) }
-    (carriage, unmet) = read_carriage(stock, head, rest, @train)
-    @train.push(carriage)
-    if @unmet_lender is none { @unmet_lender = unmet }
-    @last_carriage = head
-  } else if head.text == "via" {
-    @stops.push(read_stop(head, rest))
-  } else if head.text == "train" {
+  @stops.push(stop)
+}
+
+fn Draft.add_heading(edit self, head: Word, rest: [Word]) {
+  if head.text == "train" {
     if @title is not none { fail mistake(head, :said_twice) }
     @title = read_title(head, rest)
   } else if head.text == "from" {
@@ -104,6 +135,95 @@ fn Draft.add_line(edit self, head: Word, rest: [Word]) {
     keywords = Stock.all.map(stock => "{stock.name}") + ["via", "train", "from"]
     fail mistake(head, :unknown_line(keywords))
   }
+}
+
+fn Draft.add_line(edit self, head: Word, rest: [Word]) {
+  proved require @length < Size.max_items()
+  claim @length <= old @length + 1 and @first_word == (old @first_word else head)
+  claim every source: Str {
+    if (old self).quotes(source)
+        and head.stands_in(source)
+        and every word in rest { word.stands_in(source) } {
+      @quotes(source)
+    }
+  }
+
+  claim if @mistake is some(found)
+      and found.problem == :too_long
+      and not identical(@mistake, old @mistake) {
+    found.word == head
+      and Stock.from_name(head.text) is not none
+      and old @mistake is none
+      and old @length == 1000
+  }
+
+  claim if @mistake is none {
+    old @mistake is none and @adds_to(old self, head.text, texts_of(rest))
+  }
+
+  claim if @mistake is none and (old self).has_sound_train() { @has_sound_train() }
+  claim if @mistake is none and old @length == 0 {
+    head.text is "train" | "from" | "via" | "engine"
+  }
+
+  claim if @mistake is none {
+    @vehicles.map(vehicle => vehicle.keyword.line)
+      == (old @vehicles).map(vehicle => vehicle.keyword.line)
+        + if Stock.from_name(head.text) is none { [] } else { [head.line] }
+  }
+
+  if @first_word is none { @first_word = head }
+  if Stock.from_name(head.text) is some(stock) {
+    @add_vehicle(stock, head, rest)
+  } else if head.text == "via" {
+    @add_stop(head, rest)
+  } else if @mistake is none {
+    @add_heading(head, rest) catch found { @mistake = found }
+  }
+}
+
+fn read_lines(source: Str) -> Draft {
+  claim result.quotes(source)
+  claim if result.first_word is none { has_no_words(source) }
+  claim match result.mistake {
+    some(found) => if found.problem == :too_long {
+      is_surplus_line(source.lines(), found.word.line)
+    }
+    none => result.is_read_from(source.lines())
+      and result.has_sound_train()
+      and are_numbered(source.lines(), result.vehicles)
+      and (result.vehicles.is_empty() or not has_no_words(source))
+      and every at in 0..source.lines().size { opens_well(source.lines(), at) }
+  }
+
+  var draft = Draft {}
+  for index, line in source.lines() {
+    invariant draft.quotes(source) and draft.length <= index
+    invariant if draft.first_word is none {
+      draft.length == 0 and every blank in source.lines()[..index] { spellings(blank).is_empty() }
+    } else {
+      any above in source.lines()[..index] { not spellings(above).is_empty() }
+    }
+
+    invariant if draft.mistake is some(found) and found.problem == :too_long {
+      is_surplus_line(source.lines(), found.word.line)
+    }
+
+    invariant if draft.mistake is none { draft.is_read_from(source.lines()[..index]) }
+    invariant if draft.mistake is none { draft.has_sound_train() }
+    invariant if draft.mistake is none { are_numbered(source.lines()[..index], draft.vehicles) }
+    invariant if draft.mistake is none {
+      every at in 0..index { opens_well(source.lines(), at) }
+    }
+
+    on_line = words.of_line(line, index + 1)
+    head = on_line.first() else continue
+    prove texts_of(on_line[1..]) == spellings(line)[1..]
+    draft.add_line(head, on_line[1..])
+    if not draft.needs_names() and not draft.needs_stops() { break }
+  }
+
+  draft
 }
 
 // Drawing squares its distances, which would overflow not far past this much growth.
@@ -128,29 +248,6 @@ fn check_route(stops: [Stop], legs: Size) {
   }
 }
 
-// A route's mistakes only show against the whole of it and the whole train. So this reads on past
-// the vehicle that's one too many, keeping no carriages, in case one is on a line above it.
-fn check_route_above(source: Str, surplus: Word) {
-  claim if fails Mistake(found) { found.word.stands_in(source) and found.problem != :too_long }
-
-  var stops = List<Stop>(), legs: Size = 0
-  for index, line in source.lines() {
-    invariant legs <= index and every stop in stops { stop.stands_in(source) }
-
-    on_line = words.of_line(line, index + 1)
-    head = on_line.first() else continue
-    if Stock.from_name(head.text) is not none { legs += 1 }
-    if head.text == "via" {
-      stops.push(read_stop(head, on_line[1..]) catch _ { return })
-    }
-  }
-
-  if stops.is_empty() { return }
-  check_route(stops, legs) catch found {
-    if found.word.line < surplus.line { fail found }
-  }
-}
-
 pub fn parse(source: Str) -> Journey {
   claim terminates
   claim if fails Mistake(found) { found.points_into(source) }
@@ -171,44 +268,31 @@ pub fn parse(source: Str) -> Journey {
     }
   }
 
-  var draft = Draft {}, first_word: Word? = none
-  for index, line in source.lines() {
-    invariant draft.is_read_from(source.lines()[..index])
-    invariant is_numbered(source.lines()[..index], draft.train)
-    invariant draft.quotes(source)
-    invariant every at in 0..index { opens_well(source.lines(), at) }
-    invariant draft.train.is_empty()
-      or any above in source.lines()[..index] { not spellings(above).is_empty() }
-    invariant match first_word {
-      some(word) => word.stands_in(source)
-      none => every blank in source.lines()[..index] { spellings(blank).is_empty() }
-    }
+  draft = read_lines(source)
 
-    on_line = words.of_line(line, index + 1)
-    head = on_line.first() else continue
-    if first_word is none { first_word = head }
-    draft.add_line(head, on_line[1..]) catch found {
-      check_lenders(source, found.word)
-      if found.problem == :too_long {
-        prove is_carriage_line(line) and carriage_lines(source.lines()[..index]).size == 1000
-        check_route_above(source, head)
+  // First comes the earlier of a mistake on a line, and a `like` that names nobody or itself.
+  draft.roll.check(blamed: draft.mistake?.word)
+  if draft.mistake is some(found) {
+    // A train that's too long gives way to a mistake in the route above it.
+    if found.problem == :too_long and not draft.stops.is_empty() {
+      check_route(draft.stops, draft.length) catch in_route {
+        if in_route.word.is_before(found.word) { fail in_route }
       }
-
-      fail found
     }
 
-    prove texts_of(on_line[1..]) == spellings(line)[1..]
+    fail found
   }
 
-  check_lenders(source, none)
-  last_carriage = draft.last_carriage else fail mistake(first_word else no_word, :no_train)
-  if draft.stops.is_empty() { fail mistake(last_carriage, :no_route) }
-  check_route(draft.stops, draft.train.size)
-  if draft.unmet_lender is some(word) { fail mistake(word, :lender_behind) }
+  // Then a missing train or route, a route that doesn't suit the train, and borrowing from behind.
+  last = draft.vehicles.last() else fail mistake(draft.first_word else no_word, :no_train)
+  if draft.stops.is_empty() { fail mistake(last.keyword, :no_route) }
+  check_route(draft.stops, draft.length)
+  train = couple(draft.vehicles)
+
   Journey {
     title: draft.title else "The Night Train",
     departure: draft.departure else Departure {},
-    train: draft.train,
+    train,
     route: draft.stops.map(stop => stop.country),
   }
 }

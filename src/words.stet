@@ -5,6 +5,8 @@ pub data Word { text: Text, line: Int, start: Size }
 
 pub fn Word.is_quoted(self) -> Bool { @text.starts_with("\"") }
 
+pub fn Word.is_before(self, other: Word) -> Bool { (@line, @start) < (other.line, other.start) }
+
 pub spec fn Word.stands_on(self, line: Str) -> Bool {
   @text.size > 0 and line.is_boundary(@start) and appears_at(line, @text, @start)
 }
