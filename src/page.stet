@@ -33,8 +33,8 @@ fn headline(journey: Journey) -> Html {
   """
     <path d='M0 40h{sheet_width}' stroke='{black}' stroke-width='4'/>
     <g text-anchor='middle'>
-    <text x='{middle}' y='102' font-size='{fitting_size(title, sheet_width, 54, :bold, 0.85, 0.85)}' font-weight='bold'>{title}</text>
-    <text x='{middle}' y='135' font-size='{fitting_size(summary, sheet_width, 19, :italic)}' font-style='italic'>{summary}</text>
+    <text x='{middle}' y='102' font-size='{fitting_size(title, sheet_width, :title)}' font-weight='bold'>{title}</text>
+    <text x='{middle}' y='135' font-size='{fitting_size(summary, sheet_width, :summary)}' font-style='italic'>{summary}</text>
     </g>
     """
 }

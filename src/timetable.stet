@@ -121,9 +121,9 @@ fn row(entry: Entry, legs: Size, view: View, x: Int, y: Int) -> Html {
   cells: Html = """
     <text font-weight='bold'>{clock.text(entry.minutes_out)}</text>
     <text x='{carriage_x - 10}' text-anchor='end'>{entry.position + 1}</text>
-    <text x='{carriage_x}' font-size='{fitting_size(entry.label, ride_x - carriage_x - 8, 16)}'>{entry.label}</text>
+    <text x='{carriage_x}' font-size='{fitting_size(entry.label, ride_x - carriage_x - 8, :cell)}'>{entry.label}</text>
     {ride(entry, legs, if is_to_come { grey } else { entry.ink })}
-    <text x='{country_x}' font-size='{fitting_size(entry.country, column_width - country_x, 16)}'>{entry.country}</text>
+    <text x='{country_x}' font-size='{fitting_size(entry.country, column_width - country_x, :cell)}'>{entry.country}</text>
     """
 
   if is_to_come {
