@@ -4,16 +4,17 @@ must only panic explicitly
 import cli
 import io
 import system
-import ./clock
+import ./clock { Minutes }
 import ./conductor
 import ./ending
 import ./framing
-import ./halftone
+import ./halftone { Plate }
+import ./journey { Carriage, Journey }
 import ./logbook
 import ./opening
 import ./page
 import ./parser
-import ./travel
+import ./travel { Move }
 import ./view { View }
 
 // Runs a night train through its countries, and draws the journey as an SVG.
@@ -35,88 +36,75 @@ Options is cli.Cli {
 const mistake_code: u8 = 1
 const trouble_code: u8 = 2
 
-// Standard input has no name, and may be a pipe, so its file is known by what it holds.
-fn is_the_input(out: Path, input: Path?, written: [u8]) -> Bool {
-  if input is some(path) { return io.is_same_file(path, out) }
-  found = io.stat(out) else return false
-  found.kind == :file and 0 < found.size == written.size and io.read(out) == written
-}
-
-// The input may have come from this file unseen, or -o may be a slip. A pipe or a device is never
-// read, and a file only as far as its first word, since it may be of any size.
-fn begins_like_a_journey(out: Path) -> Bool {
-  found = io.stat(out) else return false
-  if found.kind != :file or found.size == 0 { return false }
-  var file = io.reader(out), wanted = 1
-  loop {
-    is_whole = file.fill(wanted) < wanted
-    if opening.begins_a_journey(file.buffered(), is_whole) is some(answer) { return answer }
-    wanted = 2 * file.buffered().size
-  }
-}
+fn refusal(reason: LogLine) -> cli.Error { cli.invalid("carriage", reason) }
 
 // A LogLine would leave a plain word unquoted, and escape what a carriage's name may well hold.
 fn quoted(typed: cli.AnyText) -> LogLine { system.unquoted_line("\"{typed.text()}\"") }
 
-fn refuse(reason: LogLine) -> u8 { cli.report(cli.invalid("carriage", reason)) }
+fn time_to_stop(until: cli.AnyText?) -> Minutes {
+  time = until else return clock.night_minutes
+  clock.parse(time.text())
+    else fail refusal("--until takes a time from 21:00 to 06:00, as HH:MM, and not {quoted(time)}")
+}
 
-fn run(options: Options) -> u8 {
-  // A program with a mistake gets its note, and nothing is printed or saved.
-  claim before io.save_or_print(_, _) { parser.parse returned _ }
-  claim never uses files except [files.read, io.save_or_print]
-  claim never uses Stdout except [io.save_or_print, cli.report]
-  claim after parser.parse(_) failed _ { conductor.note called and io.print_error called }
-  claim if parser.parse failed { succeeds and result == mistake_code }
+// The program's bytes, and the file that they came from, unless that was standard input.
+data Input { path: Path?, written: List<u8> }
 
-  // Nothing is saved without a look at the file that it would replace.
-  claim before io.save_or_print(target, _) {
-    if target is some(file) { begins_like_a_journey(file) returned false }
+fn Input.read(file: cli.FileOrDash?) -> Input {
+  path = file?.path()
+  Input { path, written: io.reader_or_stdin(path).read_all() }
+}
+
+fn Input.name(self) -> Text {
+  if @path is some(path) { "{path}" } else { "(standard input)" }
+}
+
+// Fails if saving to `out` could lose a journey, whether that's the input or another.
+fn guard_saving(out: Path, input: Input) {
+  claim if opening.verdict returned :journey { fails }
+
+  is_the_input = refusal("--out would overwrite the journey")
+  if input.path is some(path) and io.is_same_file(path, out) { fail is_the_input }
+
+  // A pipe or a device is never read.
+  found = io.stat(out) else return
+  if found.kind != :file or found.size == 0 { return }
+
+  // Standard input has no name, and may be a pipe, so its file is known by what it holds.
+  if input.path is none and found.size == input.written.size and io.read(out) == input.written {
+    fail is_the_input
   }
 
-  until = match options.until {
-    some(time) => clock.parse(time.text()) else return refuse(
-      "--until takes a time from 21:00 to 06:00, as HH:MM, and not {quoted(time)}"
-    )
-    none => clock.night_minutes
-  }
-
-  input = options.journey?.path()
-  out = options.out?.path()
-  written = io.reader_or_stdin(input).read_all()
-  if out is some(path) {
-    if is_the_input(path, input, written) { return refuse("--out would overwrite the journey") }
-    if begins_like_a_journey(path) {
-      return refuse("--out would overwrite a file that begins like a journey")
+  // The input may have come from this file unseen, or -o may be a slip. The file may be of any
+  // size, so it's only read as far as its first word.
+  var file = io.reader(out), wanted = 1
+  loop {
+    is_whole = file.fill(wanted) < wanted
+    match opening.verdict(file.buffered(), is_whole) {
+      :journey => fail refusal("--out would overwrite a file that begins like a journey")
+      :something_else => return
+      :too_soon => wanted = 2 * file.buffered().size
     }
   }
+}
 
-  source = opening.source_of(written)
-  name = if input is some(path) { "{path}" } else { "(standard input)" }
-  journey = parser.parse(source) catch mistake {
-    io.print_error(conductor.note(name, source, mistake))
-    return mistake_code
-  }
-
+fn positions_to_follow(follow: [cli.AnyText], train: [Carriage]) -> Set<Int> {
   var followed = Set<Int>()
-  for wanted in options.follow {
-    found = view.positions_of(wanted.text(), journey.train)
+  for wanted in follow {
+    found = view.positions_of(wanted.text(), train)
     if found.is_empty() {
-      return refuse("--follow: this train has no carriage {quoted(wanted)}")
+      fail refusal("--follow: this train has no carriage {quoted(wanted)}")
     }
 
     followed.add_all(found)
   }
 
-  moves = travel.moves(journey)
-  plate = halftone.print(moves)
-  chosen = View { until, followed }
-  if options.log {
-    log = logbook.of(moves, plate, journey.train.size, chosen)
-    io.save_or_print(out, add => log.write(journey, add))
-  } else {
-    svg = page.svg(journey, plate, chosen)
-    io.save_or_print(out, add => add(svg))
-  }
+  followed
+}
+
+// The conductor's words are about the whole night, whatever the view.
+fn comment_on(journey: Journey, moves: [Move], plate: Plate) {
+  require moves.size > 0
 
   if ending.hider(plate, moves[moves.size - 1]) is some(turn) {
     io.print_error(conductor.hidden_ending(journey, turn))
@@ -125,11 +113,52 @@ fn run(options: Options) -> u8 {
   if framing.better_departure(journey.departure, moves) is some(better) {
     io.print_error(conductor.off_the_sheet(better))
   }
+}
 
+fn run(options: Options) -> u8 {
+  // A program with a mistake gets its note, and nothing is printed or saved.
+  claim before io.save_or_print(_, _) { parser.parse returned _ }
+  claim never uses files except [files.read, io.save_or_print]
+  claim never uses Stdout except [io.save_or_print]
+  claim after parser.parse(_) failed _ { conductor.note called and io.print_error called }
+  claim if parser.parse failed { succeeds and result == mistake_code }
+
+  // Nothing is saved without a look at the file that it would replace.
+  claim before io.save_or_print(target, _) {
+    if target is some(file) { guard_saving(out: file) returned _ }
+  }
+
+  until = time_to_stop(options.until)
+  input = Input.read(options.journey)
+  out = options.out?.path()
+  if out is some(path) { guard_saving(path, input) }
+
+  source = opening.source_of(input.written)
+  journey = parser.parse(source) catch mistake {
+    io.print_error(conductor.note(input.name(), source, mistake))
+    return mistake_code
+  }
+
+  chosen = View { until, followed: positions_to_follow(options.follow, journey.train) }
+  moves = travel.moves(journey)
+  plate = halftone.print(moves)
+  if options.log {
+    log = logbook.of(moves, plate, journey.train.size, chosen)
+    io.save_or_print(out, add => log.write(journey, add))
+  } else {
+    svg = page.svg(journey, plate, chosen)
+    io.save_or_print(out, add => add(svg))
+  }
+
+  comment_on(journey, moves, plate)
   0
 }
 
 fn main() -> u8 {
-  options = cli.read<Options>("carriage") catch e { return cli.report(e) }
-  run(options) catch e { io.report(trouble_code, "carriage: {e}") }
+  run(cli.read<Options>("carriage")) catch e {
+    match e {
+      cli.Error(refused) => cli.report(refused)
+      io.Error(trouble) => io.report(trouble_code, "carriage: {trouble}")
+    }
+  }
 }

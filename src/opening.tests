@@ -1,6 +1,6 @@
 test "a file is told by its first word, and no start of it gives another answer" {
   above = each("", "\u{feff}", "\u{feff}# via é\r\n \t\r\n\n  ", "\u{a0}\n{"\u{3000}".repeat(8)}")
-  (first, wanted) = each(
+  (first, is_journey) = each(
     ("train\"Owl\"", true),
     ("from#", true),
     ("via", true),
@@ -17,14 +17,16 @@ test "a file is told by its first word, and no start of it gives another answer"
   )
 
   below = each("", "\r\nengine", " and a good many words more")
+  wanted: Verdict = if is_journey { :journey } else { :something_else }
   held = "{above}{first}{below}"
-  expect begins_a_journey(held.bytes, is_whole: true) == wanted
+  expect verdict(held.bytes, is_whole: true) == wanted
   for size in 0..=held.size {
-    expect (begins_a_journey(held.bytes[..size], is_whole: false) else wanted) == wanted
+    so_far = verdict(held.bytes[..size], is_whole: false)
+    expect so_far == wanted or so_far == :too_soon
   }
 }
 
-expect begins_a_journey("\n# engine\n", is_whole: true) == false
+expect verdict("\n# engine\n", is_whole: true) == :something_else
 
 // A file of one endless word needn't be read to its end.
-expect begins_a_journey([u8(0); 100], is_whole: false) == false
+expect verdict([u8(0); 100], is_whole: false) == :something_else
