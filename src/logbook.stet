@@ -1,9 +1,9 @@
 // The conductor's log: what became of each move's dots.
 import parallel
 import ./clock
-import ./ending
+import ./last_stroke
 import ./halftone { Plate }
-import ./hiding { Loss }
+import ./losses { Loss }
 import ./journey { Journey }
 import ./timetable
 import ./travel { Move, Turn }
@@ -43,13 +43,13 @@ fn lines_for(moves: [Move], plate: Plate, shown: Map<Turn, Int>) -> List<Line> {
   claim every at, line in result {
     line.turn == moves[at].turn()
       and line.shown == (shown.get(line.turn) else 0)
-      and line.loss == hiding.loss(plate, moves[at])
+      and line.loss == losses.loss(plate, moves[at])
   }
 
   parallel.map(moves, move => Line {
     turn: move.turn(),
     shown: shown.get(move.turn()) else 0,
-    loss: hiding.loss(plate, move),
+    loss: losses.loss(plate, move),
   })
 }
 
@@ -97,7 +97,7 @@ pub fn of(moves: [Move], plate: Plate, legs: Size, view: View) -> Logbook {
   claim every at, line in result.lines {
     line.turn == picks[at].turn()
       and line.shown == dots_of(plate.owners(), line.turn)
-      and line.loss == hiding.loss(plate, picks[at])
+      and line.loss == losses.loss(plate, picks[at])
   }
 
   claim every line in result.lines { line.is_within(legs) }
@@ -122,7 +122,8 @@ pub proof fn the_conductor_agrees(moves: [Move], plate: Plate, legs: Size, view:
   spec stroke = moves[moves.size - 1]
   claim of(moves, plate, legs, view).lines.last() is some(line)
     and line.turn == stroke.turn()
-    and ending.hider(plate, stroke) == if line.shown == 0 { line.loss?.most_behind } else { none }
+    and last_stroke.hider(plate, stroke)
+      == if line.shown == 0 { line.loss?.most_behind } else { none }
 }
 
 fn time(journey: Journey, turn: Turn) -> Text {

@@ -87,7 +87,7 @@ test "the total is the number of dots in the SVG that aren't grey" (
 test "the log's last move and the conductor tell the same story" (huddle: Huddle) {
   journey = journey_of(huddle)
   moves = travel.moves(journey)
-  word = ending.hider(halftone.print(moves), moves[moves.size - 1])
+  word = last_stroke.hider(halftone.print(moves), moves[moves.size - 1])
     .map(turn => conductor.hidden_ending(journey, turn))
   log = log_of(journey, View {})
   said = log.lines()

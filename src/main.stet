@@ -6,7 +6,7 @@ import io
 import system
 import ./clock { Minutes }
 import ./conductor
-import ./ending
+import ./last_stroke
 import ./framing
 import ./halftone { Plate }
 import ./journey { Carriage, Journey }
@@ -106,7 +106,7 @@ fn positions_to_follow(follow: [cli.AnyText], train: [Carriage]) -> Set<Int> {
 fn comment_on(journey: Journey, moves: [Move], plate: Plate) {
   require moves.size > 0
 
-  if ending.hider(plate, moves[moves.size - 1]) is some(turn) {
+  if last_stroke.hider(plate, moves[moves.size - 1]) is some(turn) {
     io.print_error(conductor.hidden_ending(journey, turn))
   }
 

@@ -1,6 +1,6 @@
-// The engine's last stroke slips behind earlier figures like any other. This finds what hid it.
+// Finds whether the engine's last stroke is wholly hidden, and which move hid it.
 import ./halftone { Column, Plate, Row }
-import ./hiding
+import ./losses
 import ./journey { Journey }
 import ./travel { Move, Turn }
 
@@ -23,7 +23,7 @@ pub fn hider(plate: Plate, stroke: Move) -> Turn? {
       })
 
   if plate.owners().has(stroke.turn()) { return none }
-  hiding.loss(plate, stroke)?.most_behind
+  losses.loss(plate, stroke)?.most_behind
 }
 
 // The last stroke is called hidden just if it would print a dot on a bare sheet, and the moves

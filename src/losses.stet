@@ -1,4 +1,4 @@
-// A later figure slips behind earlier ones. This counts what a move lost, and finds what took it.
+// Counts the dots that any move lost to earlier ones, and finds which of those took the most.
 import ./halftone { Plate }
 import ./travel { Move, Turn }
 
