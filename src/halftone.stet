@@ -84,16 +84,6 @@ pub spec fn Plate.is_within(self, legs: Int) -> Bool {
   }
 }
 
-// Visits the printed dots, each with its x and y on the sheet.
-pub fn Plate.each_dot(self, visit: fn(Int, Int, Dot)) {
-  for row in 0..row_count {
-    for column in 0..column_count {
-      (x, y) = center(row, column)
-      if @dot(row, column) is some(dot) { visit(x, y, dot) }
-    }
-  }
-}
-
 // The move that each printed dot belongs to, with one item for each dot.
 pub fn Plate.owners(self) -> List<Turn> {
   claim every turn: Turn {

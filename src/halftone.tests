@@ -1,5 +1,16 @@
 import ./journey { Act, Carriage, Country, Departure, Journey, Stock }
 
+// Visits the dots that these moves print, each with its x and y on the sheet.
+pub fn each_dot(moves: [Move], visit: fn(Int, Int, Dot)) {
+  plate = print(moves)
+  for row in 0..row_count {
+    for column in 0..column_count {
+      (x, y) = center(row, column)
+      if plate.dot(row, column) is some(dot) { visit(x, y, dot) }
+    }
+  }
+}
+
 data Sketch { stock: Stock, long: u8, bend: i8, size: u8 }
 
 fn Sketch.carriage(self) -> Carriage {
@@ -76,7 +87,7 @@ fn course(move: Move) -> List<Point> {
 // The screen's dots are 3√2 apart, so a figure that shows has a dot near each of those places.
 fn shows_throughout(move: Move) -> Bool {
   var dots = List<Point>()
-  print([move]).each_dot((x, y, _) => dots.push(Point { x: F64(x), y: F64(y) }))
+  each_dot([move], (x, y, _) => dots.push(Point { x: F64(x), y: F64(y) }))
   reach = match move.stock {
     :dining => move.size + 3.5
     :tank => 0.07 * move.size + 3.5

@@ -11,7 +11,7 @@ const journeys = embed "../journeys/"
 fn last_stroke_dots(source: Str) -> Int {
   journey = parser.parse(source)
   var count = 0
-  halftone.print(travel.moves(journey)).each_dot((_, _, dot) => {
+  halftone.each_dot(travel.moves(journey), (_, _, dot) => {
     if dot.leg == journey.train.size - 1 { count += 1 }
   })
 

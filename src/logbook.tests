@@ -28,8 +28,7 @@ fn first_claims(moves: [Move]) -> List<List<Int>> {
   var first = Map<(Int, Int), Int>()
   var counts = List.filled(moves.size, List.filled(moves.size, 0))
   for at, move in moves {
-    halftone.print([move])
-      .each_dot((x, y, _) => { counts[at][first.get_or_insert((x, y), at)] += 1 })
+    halftone.each_dot([move], (x, y, _) => { counts[at][first.get_or_insert((x, y), at)] += 1 })
   }
 
   counts

@@ -88,7 +88,7 @@ test "the SVG has the plate's dots and no others" (cars: Cars, lands: Lands) {
   legs = cars.size + 1
   source = programs.source(cars, lands)
   var wanted = List<Printed>()
-  halftone.print(travel.moves(parser.parse(source))).each_dot((x, y, dot) => {
+  halftone.each_dot(travel.moves(parser.parse(source)), (x, y, dot) => {
     wanted.push(Printed {
       place: "{x} {y}h0",
       ink: newsprint.ink(100 * dot.leg / max(legs - 1, 1)),
@@ -227,7 +227,7 @@ test "a view has the finished picture's dots, and those that aren't followed are
   view = View { until: until else 540, followed: chosen(bits, legs) }
   finished = Map.of(printed_dots(source), dot => (dot.place, dot))
   var wanted = List<Printed>()
-  halftone.print(travel.moves(parser.parse(source))).each_dot((x, y, dot) => {
+  halftone.each_dot(travel.moves(parser.parse(source)), (x, y, dot) => {
     if 540 * (dot.leg + 1) / legs > view.until { return }
     printed = finished["{x} {y}h0"]
     is_inked = view.followed.is_empty() or view.followed.has(dot.position)
