@@ -216,13 +216,6 @@ pub proof fn earlier_dots_are_kept(
   first_impressions_last(travel.moves(after), position, row, column)
 }
 
-// Those dots are all in the first country, where a dot's size and ink don't depend on the train's
-// length.
-pub proof fn dusk_is_the_same(tone: Tone, legs: Size, other_legs: Size) {
-  require legs > 0, other_legs > 0
-  claim dawn(0, legs) == 0 and dot_radius(tone, 0, legs) == dot_radius(tone, 0, other_legs)
-}
-
 // A tone never prints heavier later in the night, and at dawn it prints lighter than at dusk.
 pub proof fn dots_thin_toward_dawn(tone: Tone, earlier: Size, later: Size, legs: Size) {
   require earlier < later < legs

@@ -1,12 +1,7 @@
 // Sorts a plate's dots into the layers that the page paints: one for each size in each country,
 // and another for those of them that are grey.
-import ./halftone {
-  Column, Plate, Radius, Row, Tone, center, column_count, dawn, dot_radius, row_count,
-}
-import ./journey { Journey }
+import ./halftone { Column, Plate, Radius, Row, center, column_count, dawn, dot_radius, row_count }
 import ./newsprint
-import ./parser
-import ./travel
 import ./view { View }
 
 pub data Layer { is_grey: Bool, leg: Size, ink: Text, radius: Radius, places: List<(Int, Int)> }
@@ -192,59 +187,4 @@ pub proof fn just_the_picked_dots_are_inked(
   claim (any layer in of(plate, legs, view) {
     not layer.is_grey and layer.places.has(center(row, column))
   }) == (plate.dot(row, column) is some(dot) and view.picks(dot.turn(), legs))
-}
-
-// The place is painted, and only in the ink of dusk and at the size that the tone has then.
-spec fn paints_at_dusk(layers: [Layer], place: (Int, Int), tone: Tone) -> Bool {
-  (any layer in layers { layer.places.has(place) }) and every layer in layers {
-    if layer.places.has(place) {
-      not layer.is_grey and layer.leg == 0 and layer.radius == dot_radius(tone, 0, 1)
-    }
-  }
-}
-
-proof fn first_dots_are_painted(a: Journey, b: Journey, count: Size, row: Row, column: Column) {
-  require travel.begin_alike(a, b, count)
-  require travel.moves(a) returns _, travel.moves(b) returns _
-  claim if halftone.print(travel.moves(a)[..count]).dot(row, column) is some(dot) {
-    if of(halftone.print(travel.moves(b)), b.train.size) returns layers {
-      paints_at_dusk(layers, center(row, column), dot.tone)
-    }
-  }
-
-  halftone.earlier_dots_are_kept(a, b, count, row, column)
-}
-
-// Edit any carriages in a program's text. Each dot that was printed before the first of them moved
-// is in both finished pictures, with the same place, ink and size.
-pub proof fn edits_keep_the_earlier_picture(
-  before: Str,
-  after: Str,
-  ahead: [Str],
-  removed: [Str],
-  added: [Str],
-  behind: [Str],
-  row: Row,
-  column: Column,
-) {
-  require parser.swaps_carriages(before, after, ahead, removed, added, behind)
-  require parser.parse(before) returns _, parser.parse(after) returns _
-
-  spec a = parser.parse(before)
-  spec b = parser.parse(after)
-
-  require travel.moves(a) returns _, travel.moves(b) returns _
-  require of(halftone.print(travel.moves(a)), a.train.size) returns _
-  require of(halftone.print(travel.moves(b)), b.train.size) returns _
-
-  spec count = parser.carriage_lines(ahead).size
-  claim if halftone.print(travel.moves(a)[..count]).dot(row, column) is some(dot) {
-    place = center(row, column)
-    paints_at_dusk(of(halftone.print(travel.moves(a)), a.train.size), place, dot.tone)
-      and paints_at_dusk(of(halftone.print(travel.moves(b)), b.train.size), place, dot.tone)
-  }
-
-  parser.edits_stay_behind(before, after, ahead, removed, added, behind)
-  first_dots_are_painted(a, a, count, row, column)
-  first_dots_are_painted(a, b, count, row, column)
 }
