@@ -1,4 +1,4 @@
-// The journeys in journeys/, and the edits that they suggest.
+// The journeys in journeys/, the edits that they suggest, and the README's first journey.
 import server/scenarios { CommandResult, run_command }
 import ./framing
 import ./halftone
@@ -54,5 +54,17 @@ test "the ammonite is as if written out, and the edit that it suggests bends the
   with_tool(() => {
     stdout = run_command(options, input: written_out).stdout
     expect run_command(options, input: edited) == CommandResult { stdout }
+  })
+}
+
+const readme: [u8] = embed "../README.md"
+
+test "the README's first journey runs as shown, with no word from the conductor" with scenarios {
+  text = readme.utf8_lossy()
+  source = text.cut_text("`garden.train`:").1?.cut_text("Then build").0 else panic("it's there")
+  expect last_stroke_dots(source) >= 8
+  with_tool(() => {
+    result = run_command("", input: source)
+    expect result.exit_code == 0 and result.stderr == "" and result.stdout.count("h0") > 5000
   })
 }
