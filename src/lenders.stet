@@ -115,11 +115,7 @@ fn couple(vehicles: [Vehicle]) -> List<Carriage> {
   claim if succeeds { is_coupled_from(vehicles, result) }
 
   var train = List<Carriage>()
-  for at, vehicle in vehicles {
-    invariant is_coupled_from(vehicles[..at], train)
-
-    train.push(vehicle.coupled_behind(train))
-  }
+  for vehicle in vehicles { train.push(vehicle.coupled_behind(train)) }
 
   train
 }
