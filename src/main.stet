@@ -133,9 +133,10 @@ fn run(options: Options) -> u8 {
   out = options.out?.path()
   if out is some(path) { guard_saving(path, input) }
 
+  name = input.name()
   source = opening.source_of(input.written)
   journey = parser.parse(source) catch mistake {
-    io.print_error(conductor.note(input.name(), source, mistake))
+    io.print_error(conductor.note(name, source, mistake))
     return mistake_code
   }
 
