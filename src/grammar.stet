@@ -170,7 +170,7 @@ spec fn is_numbered(lines: [Str], train: [Carriage]) -> Bool {
 }
 
 spec fn are_numbered(lines: [Str], vehicles: [Vehicle]) -> Bool {
-  vehicles.map(vehicle => vehicle.keyword.line) == carriage_line_numbers(lines)
+  vehicles.map(vehicle => vehicle.line) == carriage_line_numbers(lines)
 }
 
 // The line with this number has the 1,001st vehicle.
@@ -206,7 +206,7 @@ spec fn lists_vehicles(lines: [Str], vehicles: [Vehicle]) -> Bool {
 spec fn is_coupled_from(vehicles: [Vehicle], train: [Carriage]) -> Bool {
   train.size == vehicles.size and every at, carriage in train {
     carriage.act.stock == vehicles[at].stock
-      and carriage.line == vehicles[at].keyword.line
+      and carriage.line == vehicles[at].line
       and every line: Str {
         if is_vehicle_on(line, vehicles[at]) { is_carriage_on(line, train[..at], carriage) }
       }

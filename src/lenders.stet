@@ -86,7 +86,7 @@ fn Vehicle.coupled_behind(self, ahead: [Carriage]) -> Carriage {
     found.problem == :lender_behind and @lender?.word == found.word
   }
 
-  claim if succeeds { result.act.stock == @stock and result.line == @keyword.line }
+  claim if succeeds { result.act.stock == @stock and result.line == @line }
   claim if succeeds {
     every line: Str {
       if is_vehicle_on(line, self) { is_carriage_on(line, ahead, result) }
@@ -102,7 +102,7 @@ fn Vehicle.coupled_behind(self, ahead: [Carriage]) -> Carriage {
     ink: number_for(@given, :ink) else usual.ink,
   }
 
-  Carriage { act, name: @name, line: @keyword.line }
+  Carriage { act, name: @name, line: @line }
 }
 
 // Gives each vehicle all its numbers, or fails at the first that would borrow from behind.

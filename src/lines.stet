@@ -170,14 +170,14 @@ data Lender { name: Text, word: Word }
 // A vehicle as its line has it, before it has borrowed anything.
 data Vehicle {
   stock: Stock,
-  keyword: Word,
+  line: Int,
   name: Text? = none,
   lender: Lender? = none,
   given: List<Given> = [],
 }
 
 spec fn Vehicle.stands_in(self, source: Str) -> Bool {
-  @keyword.stands_in(source) and if @lender is some(lender) { lender.word.stands_in(source) }
+  if @lender is some(lender) { lender.word.stands_in(source) }
 }
 
 fn quoted_after_like(words: [Word]) -> Word? {
@@ -203,13 +203,13 @@ fn name_or_mistake(word: Word, edit earliest: Mistake?) -> Text? {
 // two names are read whatever else is wrong, since `like` is judged against the whole train as
 // written.
 fn read_vehicle(stock: Stock, keyword: Word, words: [Word], edit earliest: Mistake?) -> Vehicle {
-  claim result.stock == stock and result.keyword == keyword
+  claim result.stock == stock and result.line == keyword.line
   claim if result.lender is some(lender) { words.has(lender.word) }
   claim identical(earliest, old earliest)
     or (earliest is some(found) and words.has(found.word) and found.problem != :too_long)
   claim if earliest is none { describes_vehicle(texts_of(words), result) }
 
-  var vehicle = Vehicle { stock, keyword }
+  var vehicle = Vehicle { stock, line: keyword.line }
   is_named = words.first() is some(first) and first.is_quoted()
   if is_named { vehicle.name = name_or_mistake(words[0], edit earliest) }
 

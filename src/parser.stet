@@ -64,6 +64,7 @@ data Draft {
   departure: Departure? = none,
   vehicles: List<Vehicle> = [],  // Only those above any mistake.
   length: Size = 0,              // This counts those below it too.
+  last_vehicle: Word? = none,
   roll: Roll = Roll {},
   stops: List<Stop> = [],
   mistake: Mistake? = none,  // The earliest that shows on its own line.
@@ -72,6 +73,7 @@ data Draft {
 // Every word that's been kept for a later note is in the program.
 spec fn Draft.quotes(self, source: Str) -> Bool {
   (if @first_word is some(word) { word.stands_in(source) })
+    and (if @last_vehicle is some(word) { word.stands_in(source) })
     and (if @mistake is some(found) { found.word.stands_in(source) })
     and (every vehicle in @vehicles { vehicle.stands_in(source) })
     and @roll.stands_in(source)
@@ -80,6 +82,7 @@ spec fn Draft.quotes(self, source: Str) -> Bool {
 
 spec fn Draft.has_sound_train(self) -> Bool {
   @length == @vehicles.size <= 1000
+    and (@last_vehicle is none) == @vehicles.is_empty()
     and if @vehicles.first() is some(first) { first.stock == :engine }
 }
 
@@ -110,7 +113,9 @@ fn Draft.add_vehicle(edit self, stock: Stock, head: Word, rest: [Word]) {
   if not @needs_names() { return }
   vehicle = read_vehicle(stock, head, rest, edit @mistake)
   @roll.add(vehicle)
-  if @mistake is none { @vehicles.push(vehicle) }
+  if @mistake is not none { return }
+  @vehicles.push(vehicle)
+  @last_vehicle = head
 }
 
 fn Draft.add_stop(edit self, head: Word, rest: [Word]) {
@@ -167,8 +172,8 @@ fn Draft.add_line(edit self, head: Word, rest: [Word]) {
   }
 
   claim if @mistake is none {
-    @vehicles.map(vehicle => vehicle.keyword.line)
-      == (old @vehicles).map(vehicle => vehicle.keyword.line)
+    @vehicles.map(vehicle => vehicle.line)
+      == (old @vehicles).map(vehicle => vehicle.line)
         + if Stock.from_name(head.text) is none { [] } else { [head.line] }
   }
 
@@ -216,6 +221,7 @@ fn read_lines(source: Str) -> Draft {
       every at in 0..index { opens_well(source.lines(), at) }
     }
 
+    if line.is_empty() { continue }  // This is quicker than splitting it.
     on_line = words.of_line(line, index + 1)
     head = on_line.first() else continue
     prove texts_of(on_line[1..]) == spellings(line)[1..]
@@ -284,8 +290,8 @@ pub fn parse(source: Str) -> Journey {
   }
 
   // Then a missing train or route, a route that doesn't suit the train, and borrowing from behind.
-  last = draft.vehicles.last() else fail mistake(draft.first_word else no_word, :no_train)
-  if draft.stops.is_empty() { fail mistake(last.keyword, :no_route) }
+  last = draft.last_vehicle else fail mistake(draft.first_word else no_word, :no_train)
+  if draft.stops.is_empty() { fail mistake(last, :no_route) }
   check_route(draft.stops, draft.length)
   train = couple(draft.vehicles)
 
